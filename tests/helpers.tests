@@ -1,0 +1,9 @@
+import fault_explorer { Faults, Step }
+
+pub fn pass(mark: Str) -> Step { Step { mark } }
+pub fn fault(mark: Str) -> Step { Step { mark, is_fault: true } }
+
+// Visits the marks in order, whatever fails, and returns the answers.
+pub fn visit(edit faults: Faults, marks: [Text]) -> List<Bool> {
+  marks.map(mark => faults.should_fail(mark))
+}
