@@ -1,0 +1,104 @@
+import fault_explorer { Faults, Nondeterminism, Schedule, explore, replay }
+import ./helpers { fault, pass, visit }
+
+// Returns the combinations in the order that they ran, with an x for each fault.
+fn combinations(max_faults: Size, test: fn(edit Faults) -> List<Bool>) -> List<Text> {
+  var tried = List<Text>()
+  report = explore(
+    max_faults,
+    (edit faults) => {
+      tried.push(test(edit faults).map(is_fault => if is_fault { "x" } else { "-" }).join(""))
+      true
+    },
+    is_ok => not is_ok,
+  )
+
+  expect report.runs == tried.size and report.failures.is_empty()
+  tried
+}
+
+fn write_three_times(edit faults: Faults) -> List<Bool> {
+  visit(edit faults, ["write", "write", "write"])
+}
+
+test "repeated visits to a mark count separately, and the fewest faults come first" {
+  expect combinations(2, write_three_times) == ["---", "x--", "-x-", "--x", "xx-", "x-x", "-xx"]
+}
+
+test "a limit of 0 runs the test once, with no faults" {
+  expect combinations(0, write_three_times) == ["---"]
+}
+
+test "a limit that no run can reach tries everything" {
+  expect combinations(1 << 56, write_three_times).size == 8
+}
+
+test "a test with no marks runs once" {
+  expect combinations(3, (edit faults) => visit(edit faults, [])) == [""]
+}
+
+fn retry_until_it_works(edit faults: Faults) -> List<Bool> {
+  var answers = List<Bool>()
+  while faults.should_fail("send") { answers.push(true) }
+  answers + [false]
+}
+
+test "the limit ends a retry loop that has no limit of its own" {
+  expect combinations(3, retry_until_it_works) == ["-", "x-", "xx-", "xxx-"]
+}
+
+type Outcome = booked | declined | refunded | money_lost
+
+fn book(edit faults: Faults) -> Outcome {
+  if faults.should_fail("charge") { return :declined }
+  if not faults.should_fail("ticket") { return :booked }
+  if faults.should_fail("refund") { :money_lost } else { :refunded }
+}
+
+test "a mark that only recovery reaches is failed too" {
+  expect explore(1, book, outcome => outcome == :money_lost).failures.is_empty()
+
+  report = explore(2, book, outcome => outcome == :money_lost)
+  expect report.runs == 4 and report.failures.size == 1
+
+  failure = report.failures[0]
+  expect failure.verdict == :money_lost
+  expect failure.schedule == Schedule { steps: [pass("charge"), fault("ticket"), fault("refund")] }
+  expect replay(failure.schedule, book) == :money_lost
+}
+
+test "a run that fails is still explored further" {
+  report = explore(2, book, _ => true)
+  expect report.failures.map(run => run.verdict) == [:booked, :declined, :refunded, :money_lost]
+}
+
+test "a mark that changes between runs is nondeterminism" {
+  var runs = 0
+  expect explore(
+    1,
+    (edit faults) => {
+      runs += 1
+      visit(edit faults, ["open", if runs == 1 { "read" } else { "write" }, "close"])
+    },
+    _ => false,
+  ) fails Nondeterminism {
+    schedule: Schedule { steps: [pass("open"), fault("read")], is_open: true },
+    position: 1,
+    expected: "read",
+    found: "write",
+  }
+
+  expect runs == 3
+}
+
+test "a mark that disappears between runs is nondeterminism" {
+  var is_cached = false
+  expect explore(
+    1,
+    (edit faults) => {
+      if not is_cached { is_cached = not faults.should_fail("fetch") }
+      is_cached
+    },
+    _ => false,
+  ) fails Nondeterminism { position: 0, expected: some("fetch"), found: none, .. }
+}

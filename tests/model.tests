@@ -1,0 +1,91 @@
+// Compares the explorer with brute force, on generated tests that branch, loop and recover.
+import fault_explorer { Faults, Nondeterminism, Step, explore, replay }
+
+const max_steps = 7
+
+type Mark = read | write | sync
+type Target = Int where 0 <= it <= 5
+type Limit = Int where 0 <= it <= max_steps + 1
+
+// A program is a flowchart. It ends at a node that doesn't exist, or after max_steps.
+data Node { mark: Mark, on_pass: Target, on_fault: Target }
+data Program { nodes: [Node; 5] }
+
+fn Program.walk(self, should_fail: fn(Str) -> Bool) -> List<Step> {
+  var path = List<Step>(), at = 0
+  while path.size < max_steps and @nodes.get(at) is some(node) {
+    is_fault = should_fail(node.mark.name)
+    path.push(Step { mark: node.mark.name, is_fault })
+    at = if is_fault { node.on_fault } else { node.on_pass }
+  }
+
+  path
+}
+
+fn Program.run(self, edit faults: Faults) -> List<Step> { @walk(mark => faults.should_fail(mark)) }
+
+// The model: give the program every possible string of answers, and keep the different paths.
+fn Program.reachable(self, max_faults: Int) -> Set<List<Step>> {
+  var paths = Set<List<Step>>()
+  for bits in 0..1 << max_steps {
+    var answers = bits
+    path = @walk(_ => {
+      is_fault = answers % 2 == 1
+      answers /= 2
+      is_fault
+    })
+
+    if fault_count(path) <= max_faults { paths.add(path) }
+  }
+
+  paths
+}
+
+fn fault_count(path: [Step]) -> Int { path.count(step => step.is_fault) }
+fn ends_badly(path: [Step]) -> Bool { path.last() is some(step) and step.mark != "sync" }
+
+test "every reachable combination runs exactly once" (program: Program, max_faults: Limit) {
+  var ran = List<List<Step>>()
+  report = explore(
+    max_faults,
+    (edit faults) => {
+      path = program.run(edit faults)
+      ran.push(path)
+      path
+    },
+    path => ends_badly(path),
+  )
+
+  reachable = program.reachable(max_faults)
+  expect Set.of(ran) == reachable
+  expect ran.size == reachable.size and report.runs == reachable.size
+  expect ran.map(path => fault_count(path)).is_sorted()
+  expect report.failures.map(run => run.verdict) == ran.filter(path => ends_badly(path))
+}
+
+test "every failure's schedule replays it" (program: Program, max_faults: Limit) {
+  report = explore(max_faults, (edit faults) => program.run(edit faults), _ => true)
+  for run in report.failures {
+    expect run.schedule.steps == run.verdict and not run.schedule.is_open
+    expect replay(run.schedule, (edit faults) => program.run(edit faults)) == run.verdict
+  }
+}
+
+test "a changed program replays a schedule only if it has that path" (
+  recorded: Program,
+  at: Target,
+  replacement: Node,
+) {
+  var changed = recorded
+  if at < changed.nodes.size { changed.nodes[at] = replacement }
+  reachable = changed.reachable(2)
+  for run in explore(2, (edit faults) => recorded.run(edit faults), _ => true).failures {
+    if reachable.has(run.verdict) {
+      expect replay(run.schedule, (edit faults) => changed.run(edit faults)) == run.verdict
+    } else {
+      expect replay(run.schedule, (edit faults) => changed.run(edit faults)) fails Nondeterminism {
+        ..,
+      }
+    }
+  }
+}
