@@ -13,24 +13,41 @@ pub type Schedule = schedules.Schedule
 pub type Nondeterminism = schedules.Nondeterminism
 pub type Run<Verdict: Owned> = runner.Run<Verdict>
 
+// An incomplete search holds the number of faults in the simplest combination that it left untried.
+// Every combination with fewer has run.
+pub type Coverage = complete | incomplete(Size)
+
 // The failures are in the order that they ran, so the first has the fewest faults.
-pub data Report<Verdict: Owned> { runs: Size, failures: List<Run<Verdict>> }
+pub data Report<Verdict: Owned> { runs: Size, failures: List<Run<Verdict>>, coverage: Coverage }
+
+// A search that a budget cut short hasn't passed, even if it found nothing.
+pub fn Report.passed(self) -> Bool { @coverage is :complete and @failures.is_empty() }
 
 // Runs the test once for each combination of at most max_faults faults that it can reach, starting
 // with those that have the fewest. The test has to be deterministic, and has to finish.
+//
+// The search stops early once it has made max_runs runs, or found max_failures failures.
 pub fn explore<Verdict: Owned>(
   max_faults: Size,
   test: fn(edit Faults) -> Verdict,
   is_failure: fn(Verdict) -> Bool,
+  max_runs: Size? = none,
+  max_failures: Size? = none,
 ) -> Report<Verdict> fails Nondeterminism {
-  var search = Search.new(max_faults), failures = List<Run<Verdict>>()
-  while not search.is_complete() {
+  var search = Search.new(max_faults, max_runs), failures = List<Run<Verdict>>()
+  while search.can_run() and failures.size != max_failures {
     run = runner.run(search.next_plan(), test)
     search.record(run.schedule.steps)
     if is_failure(run.verdict) { failures.push(run) }
   }
 
-  Report { runs: search.runs, failures }
+  coverage: Coverage = if search.is_complete() {
+    :complete
+  } else {
+    :incomplete(search.next_plan().fault_count())
+  }
+
+  Report { runs: search.runs, failures, coverage }
 }
 
 // Runs the test once with the schedule's faults, and returns its verdict.

@@ -7,6 +7,8 @@ pub data Step { mark: Text, is_fault: Bool = false }
 // one, the run may go on to any marks, and none of them fails.
 pub data Schedule { steps: List<Step>, is_open: Bool = false }
 
+pub fn Schedule.fault_count(self) -> Size { @steps.count(step => step.is_fault) }
+
 // A rerun didn't follow its schedule. The position is the index of the first step that differs.
 pub data Nondeterminism {
   schedule: Schedule,

@@ -13,14 +13,17 @@ type Fork { parent: Size, position: Size, mark: Size }
 // they also serve as the record of its path, and no path has to be kept.
 pub type Search {
   max_faults: Size,
+  max_runs: Size?,
   forks: List<Fork> = [],
   names: Names = Names {},
   pub readonly runs: Size = 0,
 }
 
-pub fn Search.new(max_faults: Size) -> Search { Search { max_faults } }
+pub fn Search.new(max_faults: Size, max_runs: Size?) -> Search { Search { max_faults, max_runs } }
 
 pub fn Search.is_complete(self) -> Bool { @runs > @forks.size }
+
+pub fn Search.can_run(self) -> Bool { not @is_complete() and @runs != @max_runs }
 
 // Returns the next run's steps, up to its last fault.
 pub fn Search.next_plan(self) -> Schedule {
@@ -42,11 +45,14 @@ pub fn Search.next_plan(self) -> Schedule {
 
 // Takes the path of a run that followed next_plan, and queues its forks.
 pub fn Search.record(edit self, path: [Step]) {
-  require not @is_complete()
+  require @can_run()
 
   if path.count(step => step.is_fault) < @max_faults {
     planned = if @runs == 0 { 0 } else { @forks[@runs - 1].position + 1 }
     for position in planned..path.size {
+      // This queues one run more than the budget allows, which keeps the search incomplete. The
+      // rest would only fill memory.
+      if @forks.size == @max_runs { break }
       @forks.push(Fork { parent: @runs, position, mark: @names.index_of(path[position].mark) })
     }
   }

@@ -1,4 +1,4 @@
-import fault_explorer { Faults, Nondeterminism, Schedule, explore, replay }
+import fault_explorer { Faults, Nondeterminism, Report, Schedule, explore, replay }
 import ./helpers { fault, pass, visit }
 
 // Returns the combinations in the order that they ran, with an x for each fault.
@@ -101,4 +101,31 @@ test "a mark that disappears between runs is nondeterminism" {
     },
     _ => false,
   ) fails Nondeterminism { position: 0, expected: some("fetch"), found: none, .. }
+}
+
+test "a budget that stops the search leaves it incomplete, and not passed" {
+  report = explore(2, write_three_times, _ => false, max_runs: 6)
+  expect report.runs == 6 and report.coverage == :incomplete(2) and not report.passed()
+}
+
+test "a budget that's just enough leaves it complete" {
+  report = explore(2, write_three_times, _ => false, max_runs: 7)
+  expect report.runs == 7 and report.coverage == :complete and report.passed()
+}
+
+test "a budget of nothing runs nothing" {
+  nothing = Report<Outcome> { runs: 0, failures: [], coverage: :incomplete(0) }
+  expect explore(2, book, _ => true, max_runs: 0) == nothing
+  expect explore(2, book, _ => true, max_failures: 0) == nothing
+}
+
+test "a search can stop at its first failure" {
+  report = explore(2, book, outcome => outcome != :booked, max_failures: 1)
+  expect report.failures.map(run => run.verdict) == [:declined]
+  expect report.runs == 2 and report.coverage == :incomplete(1)
+}
+
+test "a complete search that found a failure hasn't passed" {
+  report = explore(2, book, outcome => outcome == :money_lost, max_failures: 1)
+  expect report.coverage == :complete and not report.passed()
 }

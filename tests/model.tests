@@ -59,8 +59,45 @@ test "every reachable combination runs exactly once" (program: Program, max_faul
   reachable = program.reachable(max_faults)
   expect Set.of(ran) == reachable
   expect ran.size == reachable.size and report.runs == reachable.size
+  expect report.coverage == :complete
   expect ran.map(path => fault_count(path)).is_sorted()
   expect report.failures.map(run => run.verdict) == ran.filter(path => ends_badly(path))
+}
+
+test "a budget only cuts the search short, and says how far it got" (
+  program: Program,
+  max_faults: Limit,
+  max_runs: u8?,
+  max_failures: u8?,
+) {
+  var ran = List<List<Step>>()
+  report = explore(
+    max_faults,
+    (edit faults) => {
+      path = program.run(edit faults)
+      ran.push(path)
+      path
+    },
+    path => ends_badly(path),
+    max_runs.map(n => Int(n)),
+    max_failures.map(n => Int(n)),
+  )
+
+  reachable = program.reachable(max_faults)
+  expect report.runs == ran.size and Set.of(ran).size == ran.size
+  expect reachable.has_all(Set.of(ran))
+  expect report.failures.map(run => run.verdict) == ran.filter(path => ends_badly(path))
+  if max_runs is some(n) { expect ran.size <= n }
+  if max_failures is some(n) { expect report.failures.size <= n }
+
+  untried = reachable.difference(Set.of(ran))
+  if untried.map(path => fault_count(path)).min() is some(fewest) {
+    expect report.coverage == :incomplete(fewest)
+    expect (max_runs is some(n) and ran.size == n)
+      or (max_failures is some(n) and report.failures.size == n)
+  } else {
+    expect report.coverage == :complete
+  }
 }
 
 test "every failure's schedule replays it" (program: Program, max_faults: Limit) {
