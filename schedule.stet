@@ -17,6 +17,17 @@ pub data Nondeterminism {
   found: Text?,     // The mark that the rerun visited, or none if it had ended.
 }
 
+Nondeterminism is Shown {
+  fn text(self) -> Text {
+    "nondeterminism at step {@position + 1}: expected {describe(@expected)}, "
+      + "but found {describe(@found)}, while following {@schedule}"
+  }
+}
+
+fn describe(mark: Text?) -> Text {
+  if mark is some(name) { "the mark '{escape(name)}'" } else { "the end of the run" }
+}
+
 // Fails unless a run that took these steps followed the schedule.
 internal fn Schedule.verify(self, path: [Step]) fails Nondeterminism {
   position = @first_difference(path) else return
@@ -41,3 +52,44 @@ fn Schedule.first_difference(self, path: [Step]) -> Size? {
 
   if path.size < @steps.size { path.size } else { none }
 }
+
+// A schedule's text is one line, such as "charge > !ticket > refund > end", where ! marks a fault.
+// An open one finishes with "..." instead. Without either, a line that lost its end in being copied
+// would be read as a shorter schedule.
+const separator = " > "
+const closed_ending = "end"
+const open_ending = "..."
+
+pub Schedule is Shown, FromText {
+  fn text(self) -> Text {
+    var line = ""
+    for step in @steps {
+      if step.is_fault { line.push('!') }
+      line.add(escape(step.mark))
+      line.add(separator)
+    }
+
+    line + if @is_open { open_ending } else { closed_ending }
+  }
+
+  fn read(text: Str) -> Schedule? { Schedule.parse(text) }
+}
+
+// Reads what a schedule prints, or returns none if the text isn't a schedule.
+pub fn Schedule.parse(text: Str) -> Schedule? {
+  var words = text.trim_end().split_text(separator), steps = List<Step>()
+  ending = try words.pop()
+  if ending != closed_ending and ending != open_ending { return none }
+  for word in words {
+    mark = try word.trim_prefix("!").percent_decode()
+    steps.push(Step { mark, is_fault: word.starts_with("!") })
+  }
+
+  Schedule { steps, is_open: ending == open_ending }
+}
+
+// Besides the format's own characters, this leaves out those that would stop a schedule from being
+// pasted into a string literal.
+const unescaped = ascii_set_where(c => c is ' '..='~' and not "!>%\"'`\\\{}".has(c))
+
+fn escape(mark: Str) -> Text { mark.percent_encode(keep: unescaped) }

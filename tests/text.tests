@@ -1,0 +1,39 @@
+import fault_explorer { Nondeterminism, Schedule }
+import ./helpers { fault, pass }
+
+test "a schedule prints as one line" {
+  schedule = Schedule { steps: [pass("charge card"), fault("ticket"), pass("refund")] }
+  expect "{schedule}" == "charge card > !ticket > refund > end"
+  expect "{Schedule { steps: [fault("a > b!\n")], is_open: true }}" == "!a %3E b%21%0A > ..."
+  expect "{Schedule { steps: [] }}" == "end"
+}
+
+test "any schedule reads back from its text" (schedule: Schedule) {
+  expect Schedule.parse("{schedule}") == schedule
+}
+
+test "marks that look like the format read back too" {
+  marks = ["", " ", "!", " > ", ">", "end", "...", "%41", "+", "支払い\r\n"]
+  for first in marks {
+    for second in marks {
+      schedule = Schedule { steps: [pass(first), fault(second), pass(second)] }
+      expect Schedule.parse("{schedule}") == schedule
+    }
+  }
+}
+
+test "a schedule may be followed by a line ending" {
+  expect Schedule.parse("!ticket > end\n") == Schedule { steps: [fault("ticket")] }
+}
+
+test "text that's cut short or badly escaped isn't a schedule" {
+  expect Schedule.parse(each("", "charge > !ticket", "charge > ", "%f > end", "%ff > end")) is none
+}
+
+test "nondeterminism says where the run strayed" {
+  schedule = Schedule { steps: [pass("open"), fault("read")], is_open: true }
+  problem = Nondeterminism { schedule, position: 1, expected: "read", found: none }
+  expect "{problem}"
+    == "nondeterminism at step 2: expected the mark 'read', "
+      + "but found the end of the run, while following open > !read > ..."
+}
