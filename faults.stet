@@ -2,11 +2,22 @@
 import ./schedule { Nondeterminism, Schedule, Step }
 
 // It's unique because the marks that were visited through a copy would never be explored.
-pub unique type Faults { plan: Frozen<Schedule>, path: List<Step> = [] }
+pub unique type Faults { plan: Frozen<Schedule>, path: List<Step> = [], is_enabled: Bool = true }
+
+// For running marked code outside a test. It never fails, and records nothing.
+pub fn Faults.disabled() -> Faults {
+  Faults { plan: Frozen.of(Schedule { steps: [], is_open: true }), is_enabled: false }
+}
+
+// The schedule that this run is following. A test that may panic or hang can log it first, since
+// such a run never reaches the report.
+pub fn Faults.schedule(self) -> Schedule { @plan }
 
 // Marks an operation that can fail, and says whether it has to fail this time. Each call counts
 // separately, even with the same name.
 pub fn Faults.should_fail(edit self, mark: Str) -> Bool {
+  if not @is_enabled { return false }
+
   // The names are compared so that a run that has strayed doesn't fail some other operation.
   is_fault = @plan.steps.get(@path.size) is some(step) and step.is_fault and step.mark == mark
   @path.push(Step { mark, is_fault })
@@ -24,6 +35,12 @@ pub fn run<Verdict: Owned>(
   plan = Frozen.of(schedule)
   var faults = Faults { plan }
   verdict = test(edit faults)
+
+  // Otherwise the run would seem to have no marks, and the search would pass without trying any.
+  if not faults.is_enabled {
+    panic("the test moved its Faults away, and didn't put it back")
+  }
+
   plan.verify(faults.path)
   Run { verdict, schedule: Schedule { steps: take faults.path } }
 }
