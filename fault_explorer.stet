@@ -23,6 +23,20 @@ pub data Report<Verdict: Owned> { runs: Size, failures: List<Run<Verdict>>, cove
 // A search that a budget cut short hasn't passed, even if it found nothing.
 pub fn Report.passed(self) -> Bool { @coverage is :complete and @failures.is_empty() }
 
+pub Report<Verdict: Owned + Shown> is Shown {
+  fn text(self) -> Text {
+    var text = "{@runs.with_noun("run", "runs")}, {@failures.size} failed, "
+    text.add(match @coverage {
+      :complete => "complete"
+      :incomplete(faults) =>
+        "incomplete: some combinations of {faults.with_noun("fault", "faults")} weren't tried"
+    })
+
+    for run in @failures { text.add("\n  {run.verdict}: {run.schedule}") }
+    text
+  }
+}
+
 // Runs the test once for each combination of at most max_faults faults that it can reach, starting
 // with those that have the fewest. The test has to be deterministic, and has to finish.
 //
