@@ -1,0 +1,33 @@
+// Runs searches that are too large for a test: wide, deep, long, and cut short by a budget.
+import fault_explorer { Faults, Schedule, explore, replay }
+
+type WrongAnswer { search: Text }
+
+fn count_faults(edit faults: Faults, writes: Size) -> Int {
+  var count = 0
+  for _ in 0..writes {
+    if faults.should_fail("write") { count += 1 }
+  }
+
+  count
+}
+
+fn check(search: Str, is_right: Bool) {
+  if not is_right { fail WrongAnswer { search } }
+}
+
+fn main() {
+  wide = explore(2, (edit faults) => count_faults(edit faults, 300), count => count > 2)
+  check("wide", wide.passed() and wide.runs == 1 + 300 + 300 * 299 / 2)
+
+  deep = explore(18, (edit faults) => count_faults(edit faults, 18), count => count == 18)
+  check("deep", deep.coverage == :complete and deep.runs == 1 << 18 and deep.failures.size == 1)
+
+  long =
+    explore(3, (edit faults) => count_faults(edit faults, 200_000), count => count > 0, max_runs: 5)
+
+  check("long", long.coverage == :incomplete(1) and long.runs == 5 and long.failures.size == 4)
+
+  saved = Schedule.parse("{long.failures[3].schedule}") else fail WrongAnswer { search: "saved" }
+  check("replayed", replay(saved, (edit faults) => count_faults(edit faults, 200_000)) == 1)
+}
