@@ -1,7 +1,7 @@
 // Runs searches that are too large for a test: wide, deep, long, and cut short by a budget.
 import fault_explorer { Faults, Schedule, explore, replay }
 
-type WrongAnswer { search: Text }
+data WrongAnswer { search: Text }
 
 fn count_faults(edit faults: Faults, writes: Size) -> Int {
   var count = 0
