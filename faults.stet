@@ -16,6 +16,13 @@ pub fn Faults.schedule(self) -> Schedule { @plan }
 // Marks an operation that can fail, and says whether it has to fail this time. Each call counts
 // separately, even with the same name.
 pub fn Faults.should_fail(edit self, mark: Str) -> Bool {
+  spec at = old @path.size
+
+  // An operation fails exactly when the schedule says so, and the record has the answer it got.
+  claim result == (@is_enabled and @plan.steps.get(at) == Step { mark, is_fault: true })
+  claim @path == if @is_enabled { old @path + [Step { mark, is_fault: result }] } else { old @path }
+  claim @plan == old @plan and @is_enabled == old @is_enabled
+
   if not @is_enabled { return false }
 
   // The names are compared so that a run that has strayed doesn't fail some other operation.
@@ -32,6 +39,10 @@ pub fn run<Verdict: Owned>(
   take schedule: Schedule,
   test: fn(edit Faults) -> Verdict,
 ) -> Run<Verdict> fails Nondeterminism {
+  claim if succeeds {
+    (old schedule).allows(result.schedule.steps) and not result.schedule.is_open
+  }
+
   plan = Frozen.of(schedule)
   var faults = Faults { plan }
   verdict = test(edit faults)

@@ -28,8 +28,16 @@ fn describe(mark: Text?) -> Text {
   if mark is some(name) { "the mark '{escape(name)}'" } else { "the end of the run" }
 }
 
-// Fails unless a run that took these steps followed the schedule.
+// Whether a run that took these steps followed the schedule.
+pub spec fn Schedule.allows(self, path: [Step]) -> Bool {
+  (if @is_open { path.size >= @steps.size } else { path.size == @steps.size })
+    and (every at in 0..@steps.size { path[at] == @steps[at] })
+    and (every at in @steps.size..path.size { not path[at].is_fault })
+}
+
 internal fn Schedule.verify(self, path: [Step]) fails Nondeterminism {
+  claim fails == not @allows(path)
+
   position = @first_difference(path) else return
   fail Nondeterminism {
     schedule: self,
