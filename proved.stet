@@ -16,3 +16,7 @@ fn any_test(edit faults: Faults) -> Int {
 }
 
 pub fn replay_any_test(schedule: Schedule) -> Int { replay(schedule, any_test) }
+
+pub fn explore_any_test(max_faults: Size, max_runs: Size?, max_failures: Size?) -> Report<Int> {
+  explore(max_faults, any_test, verdict => AnyTest.is_failure(verdict), max_runs, max_failures)
+}
