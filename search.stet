@@ -4,9 +4,10 @@
 // follows that parent up to some step after the parent's last fault, and fails there. A combination
 // has only one possible parent, itself without its last fault, so none can be found twice. Forks
 // run in the order that they were found, which puts those with the fewest faults first.
+import ./rules { could_be_one_test, could_reach, covers, fails_at, faults_in, has_same_faults }
 import ./schedule { Schedule, Step }
 
-part proofs/search
+part proofs/search, proofs/rules
 
 // The position is the step that fails, and the mark is an index into the search's names.
 type Fork { parent: Size, position: Size, mark: Size }

@@ -1,0 +1,182 @@
+// Shows that any Search keeps the rules.
+part of search
+
+// Every combination with at most this many faults has run.
+pub spec fn Search.covered_faults(self) -> Int {
+  if @is_complete() { @max_faults } else { faults_in(@planned_steps()) - 1 }
+}
+
+pub proof fn keeps_the_rules(search: Search) {
+  claim rules.stays_within(search.paths, search.max_faults)
+  claim rules.has_fewest_faults_first(search.paths)
+  claim rules.has_no_repeats(search.paths)
+  claim covers(search.paths, search.covered_faults())
+
+  prove every run in 0..search.runs { faults_in(search.paths[run]) <= search.max_faults } by {
+    adds_one_fault(search, run)
+  }
+
+  prove every later in 0..search.runs {
+    every earlier in 0..later {
+      faults_in(search.paths[earlier]) <= faults_in(search.paths[later])
+    }
+  } by {
+    faults_only_grow(search, earlier, later)
+  }
+
+  prove every later in 0..search.runs {
+    every earlier in 0..later {
+      not has_same_faults(search.paths[earlier], search.paths[later])
+    }
+  } by {
+    runs_differ(search, earlier, later)
+  }
+
+  prove every path: List<Step> {
+    if faults_in(path) <= search.covered_faults() and could_reach(search.paths, path) {
+      search.paths.has(path)
+    }
+  } by {
+    follows_any_path(search, path, path.size)
+    prove every run in 0..search.runs {
+      if is_following(search, run, path, path.size) { search.paths[run] == path }
+    } by {
+      prove could_be_one_test(search.paths[run], path)
+    }
+  }
+}
+
+// A path that has no faults from some step on has them all before it.
+proof fn faults_end_by(path: [Step], end: Int) {
+  require 0 <= end <= path.size, every at in end..path.size { not path[at].is_fault }
+  claim faults_in(path) == faults_in(path[..end])
+
+  count_range(path[end..], step => step.is_fault)
+  count_join(path[..end], path[end..], step => step.is_fault)
+}
+
+proof fn adds_one_fault(search: Search, run: Int) {
+  require 0 <= run < search.runs
+  claim faults_in(search.paths[run])
+    == if run == 0 { 0 } else { faults_in(search.paths[search.forks[run - 1].parent]) + 1 }
+
+  faults_end_by(search.paths[run], plan_size(search.forks, run))
+  if run > 0 {
+    fork = search.forks[run - 1]
+    faults_end_by(search.paths[fork.parent], fork.position)
+    prove search.paths[run][..fork.position] == search.paths[fork.parent][..fork.position]
+  }
+}
+
+proof fn faults_only_grow(search: Search, earlier: Int, later: Int) {
+  require 0 <= earlier <= later < search.runs
+  claim faults_in(search.paths[earlier]) <= faults_in(search.paths[later])
+  decreases later
+
+  adds_one_fault(search, earlier)
+  if 0 < earlier < later {
+    adds_one_fault(search, later)
+    faults_only_grow(search, search.forks[earlier - 1].parent, search.forks[later - 1].parent)
+  }
+}
+
+// Two runs with the same faults would have the same last fault, and parents with the same faults.
+proof fn runs_differ(search: Search, earlier: Int, later: Int) {
+  require 0 <= earlier < later < search.runs
+  claim not has_same_faults(search.paths[earlier], search.paths[later])
+  decreases later
+
+  a = search.paths[earlier]
+  b = search.paths[later]
+  second = search.forks[later - 1]
+  prove fails_at(b, second.position)
+  if earlier == 0 {
+    prove not fails_at(a, second.position)
+  } else {
+    first = search.forks[earlier - 1]
+    prove fails_at(a, first.position)
+    if first.position < second.position {
+      prove not fails_at(a, second.position)
+    } else if first.position > second.position {
+      prove not fails_at(b, first.position)
+    } else {
+      runs_differ(search, first.parent, second.parent)
+      prove every at: Int {
+        fails_at(search.paths[first.parent], at) == (at < first.position and fails_at(a, at))
+      }
+
+      prove every at: Int {
+        fails_at(search.paths[second.parent], at) == (at < first.position and fails_at(b, at))
+      }
+    }
+  }
+}
+
+// Whether a run took the first steps of a path, and had no faults after them.
+spec fn is_following(search: Search, run: Int, path: [Step], steps: Int) -> Bool {
+  0 <= run < search.runs
+    and plan_size(search.forks, run) <= steps
+    and 0 <= steps <= min(path.size, search.paths[run].size)
+    and search.paths[run][..steps] == path[..steps]
+}
+
+// Run 0 follows any path up to its first fault, where a fork takes over, and so on to the end.
+proof fn follows_any_path(search: Search, path: [Step], steps: Int) {
+  require faults_in(path) <= search.covered_faults(), could_reach(search.paths, path)
+  require 0 <= steps <= path.size
+  claim any run in 0..search.runs { is_following(search, run, path, steps) }
+  decreases steps
+
+  if steps == 0 {
+    prove is_following(search, 0, path, 0)
+  } else {
+    follows_any_path(search, path, steps - 1)
+    prove every run in 0..search.runs {
+      if is_following(search, run, path, steps - 1) {
+        any next in 0..search.runs { is_following(search, next, path, steps) }
+      }
+    } by {
+      follows_one_more_step(search, run, path, steps - 1)
+    }
+  }
+}
+
+proof fn follows_one_more_step(search: Search, run: Int, path: [Step], at: Int) {
+  require faults_in(path) <= search.covered_faults(), could_reach(search.paths, path)
+  require is_following(search, run, path, at), at < path.size
+  claim any next in 0..search.runs { is_following(search, next, path, at + 1) }
+
+  ran = search.paths[run]
+  prove could_be_one_test(ran, path)
+  prove at < ran.size and ran[at].mark == path[at].mark and not ran[at].is_fault
+  if path[at].is_fault {
+    faults_end_by(ran, at)
+    prove faults_in(path[..at]) < faults_in(path)
+    forks_have_run(search, run)
+    prove has_fork(search.forks, run, at)
+    prove every index, fork in search.forks {
+      if fork.parent == run and fork.position == at {
+        is_following(search, index + 1, path, at + 1)
+      }
+    }
+  } else {
+    prove is_following(search, run, path, at + 1)
+  }
+}
+
+proof fn forks_have_run(search: Search, run: Int) {
+  require 0 <= run < search.runs, faults_in(search.paths[run]) < search.covered_faults()
+  claim faults_in(search.paths[run]) < search.max_faults
+  claim has_every_fork(search.forks, search.paths, search.max_faults, run)
+  claim every index, fork in search.forks {
+    if fork.parent == run { index + 1 < search.runs }
+  }
+
+  if not search.is_complete() {
+    next = search.forks[search.runs - 1]
+    faults_end_by(search.paths[next.parent], next.position)
+    prove search.covered_faults() == faults_in(search.paths[next.parent])
+    if next.parent <= run { faults_only_grow(search, next.parent, run) }
+    prove run < next.parent
+  }
+}

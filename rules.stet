@@ -1,0 +1,49 @@
+// What a search promises about the paths that its runs took. These definitions are only for claims,
+// and know nothing of how the search works.
+import ./schedule { Step }
+
+pub spec fn faults_in(path: [Step]) -> Int { path.count(step => step.is_fault) }
+
+pub spec fn stays_within(ran: [List<Step>], max_faults: Int) -> Bool {
+  every path in ran { faults_in(path) <= max_faults }
+}
+
+pub spec fn has_fewest_faults_first(ran: [List<Step>]) -> Bool {
+  every later in 0..ran.size {
+    every earlier in 0..later { faults_in(ran[earlier]) <= faults_in(ran[later]) }
+  }
+}
+
+// No two runs failed the same steps.
+pub spec fn has_no_repeats(ran: [List<Step>]) -> Bool {
+  every later in 0..ran.size {
+    every earlier in 0..later { not has_same_faults(ran[earlier], ran[later]) }
+  }
+}
+
+pub spec fn has_same_faults(a: [Step], b: [Step]) -> Bool {
+  every at in 0..max(a.size, b.size) { fails_at(a, at) == fails_at(b, at) }
+}
+
+pub spec fn fails_at(path: [Step], at: Int) -> Bool { 0 <= at < path.size and path[at].is_fault }
+
+// Every path with at most this many faults has run, if the test could take it.
+pub spec fn covers(ran: [List<Step>], max_faults: Int) -> Bool {
+  every path: List<Step> {
+    if faults_in(path) <= max_faults and could_reach(ran, path) { ran.has(path) }
+  }
+}
+
+// Nothing that ran rules this path out. That's so for every path of a deterministic test.
+pub spec fn could_reach(ran: [List<Step>], path: [Step]) -> Bool {
+  every other in ran { could_be_one_test(other, path) }
+}
+
+// After the same marks and answers, a deterministic test goes on to the same mark, or ends.
+pub spec fn could_be_one_test(a: [Step], b: [Step]) -> Bool {
+  every at in 0..=min(a.size, b.size) {
+    if a[..at] == b[..at] {
+      (at < a.size) == (at < b.size) and (at == a.size or a[at].mark == b[at].mark)
+    }
+  }
+}
