@@ -4,8 +4,9 @@
 pub module
 
 import ./faults as runner
+import ./rules
 import ./schedule as schedules
-import ./search { Search }
+import ./search { Search, keeps_the_rules }
 
 pub type Faults = runner.Faults
 pub type Step = schedules.Step
@@ -48,13 +49,39 @@ pub fn explore<Verdict: Owned>(
   max_runs: Size? = none,
   max_failures: Size? = none,
 ) -> Report<Verdict> fails Nondeterminism {
+  claim if succeeds {
+    result.runs == paths_taken().size and result.runs == runner.run.calls.size
+  }
+
+  claim if succeeds and max_runs is some(most) { result.runs <= most }
+  claim if succeeds and max_failures is some(most) { result.failures.size <= most }
+  claim if succeeds {
+    rules.has_no_repeats(paths_taken())
+      and rules.stays_within(paths_taken(), max_faults)
+      and rules.has_fewest_faults_first(paths_taken())
+  }
+
+  claim if succeeds {
+    match result.coverage {
+      :complete => rules.covers(paths_taken(), max_faults)
+      :incomplete(faults) => rules.covers(paths_taken(), faults - 1)
+        and (result.runs == max_runs or result.failures.size == max_failures)
+    }
+  }
+
   var search = Search.new(max_faults, max_runs), failures = List<Run<Verdict>>()
   while search.can_run() and failures.size != max_failures {
+    invariant search.runs == runner.run.calls.size
+    invariant search.max_faults == max_faults and search.max_runs == max_runs
+    invariant if max_failures is some(most) { failures.size <= most }
+    invariant search.paths == paths_taken()
+
     run = runner.run(search.next_plan(), test)
     search.record(run.schedule.steps)
     if is_failure(run.verdict) { failures.push(run) }
   }
 
+  proof keeps_the_rules(search)
   coverage: Coverage = if search.is_complete() {
     :complete
   } else {
@@ -62,6 +89,11 @@ pub fn explore<Verdict: Owned>(
   }
 
   Report { runs: search.runs, failures, coverage }
+}
+
+// The path that each run's Faults recorded, in order.
+spec fn paths_taken() -> [List<Step>] {
+  runner.Faults.finish.calls.map(call => call.result?.steps else [])
 }
 
 // Runs the test once with the schedule's faults, and returns its verdict.

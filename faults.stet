@@ -46,12 +46,19 @@ pub fn run<Verdict: Owned>(
   plan = Frozen.of(schedule)
   var faults = Faults { plan }
   verdict = test(edit faults)
+  Run { verdict, schedule: faults.finish(plan) }
+}
+
+// Returns the closed schedule of a run that has ended.
+internal fn Faults.finish(take self, plan: Schedule) -> Schedule fails Nondeterminism {
+  claim fails == not plan.allows(old @path)
+  claim if succeeds { result.steps == old @path and not result.is_open }
 
   // Otherwise the run would seem to have no marks, and the search would pass without trying any.
-  if not faults.is_enabled {
+  if not @is_enabled {
     panic("the test moved its Faults away, and didn't put it back")
   }
 
-  plan.verify(faults.path)
-  Run { verdict, schedule: Schedule { steps: take faults.path } }
+  plan.verify(@path)
+  Schedule { steps: take @path }
 }
