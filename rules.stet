@@ -47,3 +47,38 @@ pub spec fn could_be_one_test(a: [Step], b: [Step]) -> Bool {
     }
   }
 }
+
+// Any deterministic test that finishes is such a tree: a mark, what follows if it passes, and what
+// follows if it fails.
+pub spec type Behavior = done | visit(Text, Behavior, Behavior)
+
+pub spec fn can_take(test: Behavior, path: [Step]) -> Bool {
+  match test {
+    :done => path.is_empty()
+    :visit(mark, on_pass, on_fault) => path.size > 0
+      and path[0].mark == mark
+      and if path[0].is_fault {
+        can_take(on_fault, path[1..])
+      } else {
+        can_take(on_pass, path[1..])
+      }
+  }
+}
+
+// This shows that `covers` leaves out no path of a deterministic test.
+pub proof fn paths_of_one_test_agree(test: Behavior, a: [Step], b: [Step]) {
+  require can_take(test, a), can_take(test, b)
+  claim could_be_one_test(a, b)
+
+  if test is :visit(_, on_pass, on_fault) and a[0] == b[0] {
+    if a[0].is_fault {
+      paths_of_one_test_agree(on_fault, a[1..], b[1..])
+    } else {
+      paths_of_one_test_agree(on_pass, a[1..], b[1..])
+    }
+
+    prove every at in 1..=min(a.size, b.size) {
+      if a[..at] == b[..at] { a[1..][..at - 1] == b[1..][..at - 1] }
+    }
+  }
+}
