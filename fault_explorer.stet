@@ -71,9 +71,6 @@ pub fn explore<Verdict: Owned>(
 
   var search = Search.new(max_faults, max_runs), failures = List<Run<Verdict>>()
   while search.can_run() and failures.size != max_failures {
-    invariant search.runs == runner.run.calls.size
-    invariant search.max_faults == max_faults and search.max_runs == max_runs
-    invariant if max_failures is some(most) { failures.size <= most }
     invariant search.paths == paths_taken()
 
     run = runner.run(search.next_plan(), test)

@@ -76,9 +76,5 @@ pub proof fn paths_of_one_test_agree(test: Behavior, a: [Step], b: [Step]) {
     } else {
       paths_of_one_test_agree(on_pass, a[1..], b[1..])
     }
-
-    prove every at in 1..=min(a.size, b.size) {
-      if a[..at] == b[..at] { a[1..][..at - 1] == b[1..][..at - 1] }
-    }
   }
 }

@@ -93,6 +93,7 @@ pub fn Search.record(edit self, path: [Step]) {
   @runs += 1
   @paths = proof_only(@paths + [path])
 
+  // The earlier runs keep their forks, and this one has all of its own.
   prove every fork in old @forks { has_fork(@forks, fork.parent, fork.position) }
   prove if @forks.size != @max_runs and path.count(step => step.is_fault) < @max_faults {
     every position in plan_size(@forks, @runs - 1)..path.size {

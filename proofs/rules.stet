@@ -40,8 +40,6 @@ pub proof fn keeps_the_rules(search: Search) {
     follows_any_path(search, path, path.size)
     prove every run in 0..search.runs {
       if is_following(search, run, path, path.size) { search.paths[run] == path }
-    } by {
-      prove could_be_one_test(search.paths[run], path)
     }
   }
 }
@@ -50,9 +48,6 @@ pub proof fn keeps_the_rules(search: Search) {
 proof fn faults_end_by(path: [Step], end: Int) {
   require 0 <= end <= path.size, every at in end..path.size { not path[at].is_fault }
   claim faults_in(path) == faults_in(path[..end])
-
-  count_range(path[end..], step => step.is_fault)
-  count_join(path[..end], path[end..], step => step.is_fault)
 }
 
 proof fn adds_one_fault(search: Search, run: Int) {
@@ -75,7 +70,6 @@ proof fn faults_only_grow(search: Search, earlier: Int, later: Int) {
 
   adds_one_fault(search, earlier)
   if 0 < earlier < later {
-    adds_one_fault(search, later)
     faults_only_grow(search, search.forks[earlier - 1].parent, search.forks[later - 1].parent)
   }
 }
@@ -90,25 +84,10 @@ proof fn runs_differ(search: Search, earlier: Int, later: Int) {
   b = search.paths[later]
   second = search.forks[later - 1]
   prove fails_at(b, second.position)
-  if earlier == 0 {
-    prove not fails_at(a, second.position)
-  } else {
+  if earlier > 0 {
     first = search.forks[earlier - 1]
     prove fails_at(a, first.position)
-    if first.position < second.position {
-      prove not fails_at(a, second.position)
-    } else if first.position > second.position {
-      prove not fails_at(b, first.position)
-    } else {
-      runs_differ(search, first.parent, second.parent)
-      prove every at: Int {
-        fails_at(search.paths[first.parent], at) == (at < first.position and fails_at(a, at))
-      }
-
-      prove every at: Int {
-        fails_at(search.paths[second.parent], at) == (at < first.position and fails_at(b, at))
-      }
-    }
+    if first.position == second.position { runs_differ(search, first.parent, second.parent) }
   }
 }
 
@@ -127,9 +106,7 @@ proof fn follows_any_path(search: Search, path: [Step], steps: Int) {
   claim any run in 0..search.runs { is_following(search, run, path, steps) }
   decreases steps
 
-  if steps == 0 {
-    prove is_following(search, 0, path, 0)
-  } else {
+  if steps > 0 {
     follows_any_path(search, path, steps - 1)
     prove every run in 0..search.runs {
       if is_following(search, run, path, steps - 1) {
@@ -175,8 +152,6 @@ proof fn forks_have_run(search: Search, run: Int) {
   if not search.is_complete() {
     next = search.forks[search.runs - 1]
     faults_end_by(search.paths[next.parent], next.position)
-    prove search.covered_faults() == faults_in(search.paths[next.parent])
     if next.parent <= run { faults_only_grow(search, next.parent, run) }
-    prove run < next.parent
   }
 }

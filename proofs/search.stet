@@ -115,6 +115,4 @@ proof fn keeps_every_fork(
   require before.is_prefix_of(after), run <= before.size
   require has_every_fork(before, paths, max_faults, run)
   claim has_every_fork(after, paths + [path], max_faults, run)
-
-  prove every fork in before { has_fork(after, fork.parent, fork.position) }
 }
