@@ -9,6 +9,12 @@ pub data Schedule { steps: List<Step>, is_open: Bool = false }
 
 pub fn Schedule.fault_count(self) -> Size { @steps.count(step => step.is_fault) }
 
+// For trying a fix: the same faults, after which the mended code may recover in its own way.
+pub fn Schedule.through_last_fault(self) -> Schedule {
+  size = if @steps.find_last_where(step => step.is_fault) is some(last) { last + 1 } else { 0 }
+  Schedule { steps: copy @steps[..size], is_open: true }
+}
+
 // A rerun didn't follow its schedule. The position is the index of the first step that differs.
 pub data Nondeterminism {
   schedule: Schedule,

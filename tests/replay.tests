@@ -39,3 +39,13 @@ test "only an open schedule lets a replay go on past its end" {
   open = Schedule { ..second_write_fails(), is_open: true }
   expect replay(open, (edit faults) => visit(edit faults, marks)) == [false, true, false, false]
 }
+
+test "a fix can be tried on a failure's faults, though it recovers differently" {
+  schedule = second_write_fails().through_last_fault()
+  expect schedule == Schedule { steps: [pass("write"), fault("write")], is_open: true }
+  expect replay(schedule, (edit faults) => visit(edit faults, ["write", "write", "write"]))
+    == [false, true, false]
+
+  faultless = Schedule { steps: [pass("write")] }
+  expect faultless.through_last_fault() == Schedule { steps: [], is_open: true }
+}
