@@ -3,8 +3,8 @@
 ## Open questions
 - **Should a replay check the path after its last fault?** The spec says that a rerun that strays
   from its recorded path is nondeterminism. So a failure's schedule covers its whole run, and a
-  replay checks all of it. Mended recovery code takes another path on purpose, so the user can ask
-  for a schedule that stops checking at the last fault.
+  replay checks all of it. Mended recovery code takes another path on purpose, so
+  `through_last_fault` gives a schedule that stops checking there.
 - **What becomes of the search after nondeterminism?** The spec only says that it's reported. The
   search fails at once and gives no report, since neither its coverage nor its schedules could be
   trusted.
@@ -19,3 +19,14 @@
    A deterministic test is never accused.
 6. The search never goes over my budget, and says that it's incomplete exactly when something was
    left untried.
+
+## Other rules
+- Among combinations with as many faults, the one whose faults come earliest runs first.
+- A run that fails is still explored further, so one bug may be reported by many schedules.
+- A budget of 0 runs nothing, and is incomplete. One that's just enough leaves the search complete.
+- A run that has strayed is left to finish, and gets a fault only where both the position and the
+  name match its schedule.
+- A schedule's text finishes with `end`, or with `...` if any path may follow. Text with neither is
+  refused. Characters outside printable ASCII, and those of the format or of string literals, are
+  written as `%XX`.
+- `Nondeterminism.position` counts from 0, and its message counts steps from 1.
