@@ -12,6 +12,15 @@ fn count_faults(edit faults: Faults, writes: Size) -> Int {
   count
 }
 
+fn failed_writes(edit faults: Faults, writes: Size) -> List<Int> {
+  var failed = List<Int>()
+  for write in 0..writes {
+    if faults.should_fail("write") { failed.push(write) }
+  }
+
+  failed
+}
+
 fn check(search: Str, is_right: Bool) {
   if not is_right { fail WrongAnswer { search } }
 }
@@ -19,6 +28,25 @@ fn check(search: Str, is_right: Bool) {
 fn main() {
   wide = explore(2, (edit faults) => count_faults(edit faults, 300), count => count > 2)
   check("wide", wide.passed() and wide.runs == 1 + 300 + 300 * 299 / 2)
+
+  // A run fails here unless it has more faults than the one before, or as many that come later.
+  var previous: List<Int>? = none
+  ordered = explore(
+    3,
+    (edit faults) => failed_writes(edit faults, 60),
+    failed => {
+      is_in_order = if previous is some(before) {
+        (before.size, before) < (failed.size, failed)
+      } else {
+        true
+      }
+
+      previous = failed
+      not is_in_order
+    },
+  )
+
+  check("ordered", ordered.passed() and ordered.runs == 1 + 60 + 60 * 59 / 2 + 60 * 59 * 58 / 6)
 
   deep = explore(18, (edit faults) => count_faults(edit faults, 18), count => count == 18)
   check("deep", deep.coverage == :complete and deep.runs == 1 << 18 and deep.failures.size == 1)

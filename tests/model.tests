@@ -41,10 +41,27 @@ fn Program.reachable(self, max_faults: Int) -> Set<List<Step>> {
   paths
 }
 
+// The fewest faults come first, and then the earliest.
+fn Program.in_order(self, max_faults: Int) -> List<List<Step>> {
+  @reachable(max_faults).keys().sorted_by(path => (fault_count(path), fault_positions(path)))
+}
+
+fn fault_positions(path: [Step]) -> List<Int> {
+  var positions = List<Int>()
+  for at, step in path {
+    if step.is_fault { positions.push(at) }
+  }
+
+  positions
+}
+
 fn fault_count(path: [Step]) -> Int { path.count(step => step.is_fault) }
 fn ends_badly(path: [Step]) -> Bool { path.last() is some(step) and step.mark != "sync" }
 
-test "every reachable combination runs exactly once" (program: Program, max_faults: Limit) {
+test "every reachable combination runs exactly once, in order" (
+  program: Program,
+  max_faults: Limit,
+) {
   var ran = List<List<Step>>()
   report = explore(
     max_faults,
@@ -61,6 +78,7 @@ test "every reachable combination runs exactly once" (program: Program, max_faul
   expect ran.size == reachable.size and report.runs == reachable.size
   expect report.coverage == :complete
   expect ran.map(path => fault_count(path)).is_sorted()
+  expect ran == program.in_order(max_faults)
   expect report.failures.map(run => run.verdict) == ran.filter(path => ends_badly(path))
 }
 
@@ -86,6 +104,7 @@ test "a budget only cuts the search short, and says how far it got" (
   reachable = program.reachable(max_faults)
   expect report.runs == ran.size and Set.of(ran).size == ran.size
   expect reachable.has_all(Set.of(ran))
+  expect ran == program.in_order(max_faults).first_items(ran.size)
   expect report.failures.map(run => run.verdict) == ran.filter(path => ends_badly(path))
   if max_runs is some(n) { expect ran.size <= n }
   if max_failures is some(n) { expect report.failures.size <= n }
