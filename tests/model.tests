@@ -3,15 +3,15 @@ import fault_explorer { Faults, Nondeterminism, Step, explore, replay }
 
 const max_steps = 7
 
-type Mark = read | write | sync
-type Target = Int where 0 <= it <= 5
-type Limit = Int where 0 <= it <= max_steps + 1
+pub type Mark = read | write | sync
+pub type Target = Int where 0 <= it <= 5
+pub type Limit = Int where 0 <= it <= max_steps + 1
 
 // A program is a flowchart. It ends at a node that doesn't exist, or after max_steps.
-data Node { mark: Mark, on_pass: Target, on_fault: Target }
-data Program { nodes: [Node; 5] }
+pub data Node { mark: Mark, on_pass: Target, on_fault: Target }
+pub data Program { nodes: [Node; 5] }
 
-fn Program.walk(self, should_fail: fn(Str) -> Bool) -> List<Step> {
+pub fn Program.walk(self, should_fail: fn(Str) -> Bool) -> List<Step> {
   var path = List<Step>(), at = 0
   while path.size < max_steps and @nodes.get(at) is some(node) {
     is_fault = should_fail(node.mark.name)
@@ -22,7 +22,9 @@ fn Program.walk(self, should_fail: fn(Str) -> Bool) -> List<Step> {
   path
 }
 
-fn Program.run(self, edit faults: Faults) -> List<Step> { @walk(mark => faults.should_fail(mark)) }
+pub fn Program.run(self, edit faults: Faults) -> List<Step> {
+  @walk(mark => faults.should_fail(mark))
+}
 
 // The model: give the program every possible string of answers, and keep the different paths.
 fn Program.reachable(self, max_faults: Int) -> Set<List<Step>> {
@@ -55,7 +57,7 @@ fn fault_positions(path: [Step]) -> List<Int> {
   positions
 }
 
-fn fault_count(path: [Step]) -> Int { path.count(step => step.is_fault) }
+pub fn fault_count(path: [Step]) -> Int { path.count(step => step.is_fault) }
 fn ends_badly(path: [Step]) -> Bool { path.last() is some(step) and step.mark != "sync" }
 
 test "every reachable combination runs exactly once, in order" (
