@@ -90,11 +90,17 @@ pub fn explore<Verdict: Owned>(
 
 // The path that each run's Faults recorded, in order.
 spec fn paths_taken() -> [List<Step>] {
-  runner.Faults.finish.calls.map(call => call.result?.steps else [])
+  runner.Faults.finish.calls.map(call => call.result else [])
 }
 
 // Runs the test once with the schedule's faults, and returns its verdict.
 pub fn replay<Verdict: Owned>(schedule: Schedule, test: fn(edit Faults) -> Verdict) -> Verdict
     fails Nondeterminism {
+  claim paths_taken().size == 1
+  claim fails == not schedule.allows(paths_taken()[0])
+  claim if fails problem {
+    problem.schedule == schedule and problem.tells_apart(schedule.steps, paths_taken()[0])
+  }
+
   runner.run(schedule, test).verdict
 }

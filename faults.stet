@@ -3,6 +3,7 @@ import ./schedule { Nondeterminism, Schedule, Step }
 
 // It's unique because the marks that were visited through a copy would never be explored.
 pub unique type Faults { plan: Frozen<Schedule>, path: List<Step> = [], is_enabled: Bool = true }
+  claim @plan.answered(@path)
 
 // For running marked code outside a test. It never fails, and records nothing.
 pub fn Faults.disabled() -> Faults {
@@ -43,22 +44,31 @@ pub fn run<Verdict: Owned>(
     (old schedule).allows(result.schedule.steps) and not result.schedule.is_open
   }
 
+  claim Faults.finish.calls.size == 1
+  claim every Faults.finish returned path {
+    (fails == not (old schedule).allows(path))
+      and (if succeeds { result.schedule.steps == path })
+      and if fails problem {
+        problem.schedule == old schedule and problem.tells_apart((old schedule).steps, path)
+      }
+  }
+
   plan = Frozen.of(schedule)
   var faults = Faults { plan }
   verdict = test(edit faults)
-  Run { verdict, schedule: faults.finish(plan) }
+  path = faults.finish()
+  plan.verify(path)
+  Run { verdict, schedule: Schedule { steps: path } }
 }
 
-// Returns the closed schedule of a run that has ended.
-internal fn Faults.finish(take self, plan: Schedule) -> Schedule fails Nondeterminism {
-  claim fails == not plan.allows(old @path)
-  claim if succeeds { result.steps == old @path and not result.is_open }
+// Returns the path of a run that has ended.
+internal fn Faults.finish(take self) -> List<Step> {
+  claim result == old @path
 
   // Otherwise the run would seem to have no marks, and the search would pass without trying any.
   if not @is_enabled {
     panic("the test moved its Faults away, and didn't put it back")
   }
 
-  plan.verify(@path)
-  Schedule { steps: take @path }
+  take @path
 }

@@ -41,8 +41,29 @@ pub spec fn Schedule.allows(self, path: [Step]) -> Bool {
     and (every at in @steps.size..path.size { not path[at].is_fault })
 }
 
+// Whether each step failed exactly when the schedule has a fault of that name at that position.
+pub spec fn Schedule.answered(self, path: [Step]) -> Bool {
+  every at, step in path {
+    step.is_fault == (@steps.get(at) == Step { mark: step.mark, is_fault: true })
+  }
+}
+
+// Whether the two paths are the same up to the position, and then go on as this says they did.
+pub spec fn Nondeterminism.tells_apart(self, recorded: [Step], rerun: [Step]) -> Bool {
+  @position <= min(recorded.size, rerun.size)
+    and (every at in 0..@position { recorded[at] == rerun[at] })
+    and @expected == recorded.get(@position)?.mark
+    and @found == rerun.get(@position)?.mark
+    and @expected != @found
+}
+
 internal fn Schedule.verify(self, path: [Step]) fails Nondeterminism {
   claim fails == not @allows(path)
+  claim if fails problem and @answered(path) {
+    problem.schedule == self
+      and problem.tells_apart(@steps, path)
+      and (problem.position < @steps.size or not @is_open)
+  }
 
   position = @first_difference(path) else return
   fail Nondeterminism {
