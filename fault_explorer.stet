@@ -69,6 +69,9 @@ pub fn explore<Verdict: Owned>(
     }
   }
 
+  // Nondeterminism is only reported if the last run really did part ways with an earlier one.
+  claim if fails problem { rules.is_shown_by(problem, paths_taken()) }
+
   var search = Search.new(max_faults, max_runs), failures = List<Run<Verdict>>()
   while search.can_run() and failures.size != max_failures {
     invariant search.paths == paths_taken()

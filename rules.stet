@@ -1,6 +1,6 @@
 // What a search promises about the paths that its runs took. These definitions are only for claims,
 // and know nothing of how the search works.
-import ./schedule { Step }
+import ./schedule { Nondeterminism, Step }
 
 pub spec fn faults_in(path: [Step]) -> Int { path.count(step => step.is_fault) }
 
@@ -48,6 +48,11 @@ pub spec fn could_be_one_test(a: [Step], b: [Step]) -> Bool {
   }
 }
 
+// The last run and an earlier one took the same steps, and then differed as the problem says.
+pub spec fn is_shown_by(problem: Nondeterminism, ran: [List<Step>]) -> Bool {
+  any earlier in 0..ran.size - 1 { problem.tells_apart(ran[earlier], ran[ran.size - 1]) }
+}
+
 // Any deterministic test that finishes is such a tree: a mark, what follows if it passes, and what
 // follows if it fails.
 pub spec type Behavior = done | visit(Text, Behavior, Behavior)
@@ -76,5 +81,17 @@ pub proof fn paths_of_one_test_agree(test: Behavior, a: [Step], b: [Step]) {
     } else {
       paths_of_one_test_agree(on_pass, a[1..], b[1..])
     }
+  }
+}
+
+// This shows that a deterministic test is never accused.
+pub proof fn one_test_shows_no_problem(test: Behavior, ran: [List<Step>], problem: Nondeterminism) {
+  require every path in ran { can_take(test, path) }
+  claim not is_shown_by(problem, ran)
+
+  prove every earlier in 0..ran.size - 1 {
+    not problem.tells_apart(ran[earlier], ran[ran.size - 1])
+  } by {
+    paths_of_one_test_agree(test, ran[earlier], ran[ran.size - 1])
   }
 }
