@@ -22,7 +22,11 @@ pub type Coverage = complete | incomplete(Size)
 pub data Report<Verdict: Owned> { runs: Size, failures: List<Run<Verdict>>, coverage: Coverage }
 
 // A search that a budget cut short hasn't passed, even if it found nothing.
-pub fn Report.passed(self) -> Bool { @coverage is :complete and @failures.is_empty() }
+pub fn Report.passed(self) -> Bool {
+  claim result == (@coverage == :complete and @failures.size == 0)
+
+  @coverage is :complete and @failures.is_empty()
+}
 
 pub Report<Verdict: Owned + Shown> is Shown {
   fn text(self) -> Text {
@@ -50,7 +54,9 @@ pub fn explore<Verdict: Owned>(
   max_failures: Size? = none,
 ) -> Report<Verdict> fails Nondeterminism {
   claim if succeeds {
-    result.runs == paths_taken().size and result.runs == runner.run.calls.size
+    result.runs == paths_taken().size
+      and result.runs == runner.run.calls.size
+      and result.runs == runner.call_test.calls.size
   }
 
   claim if succeeds and max_runs is some(most) { result.runs <= most }
@@ -72,13 +78,30 @@ pub fn explore<Verdict: Owned>(
   // Nondeterminism is only reported if the last run really did part ways with an earlier one.
   claim if fails problem { rules.is_shown_by(problem, paths_taken()) }
 
+  // Each run is judged once, by its own verdict. The failures are just those that were judged to
+  // fail, in order, each with its own verdict and path.
+  claim before judge<Verdict>(run, _) {
+    judgments().size + 1 == paths_taken().size
+      and paths_taken().last() == run.schedule.steps
+      and runner.came_from_test(run)
+  }
+
+  claim if succeeds {
+    judgments().size == result.runs
+      and result.failures.map(run => run.schedule.steps) == rules.chosen(paths_taken(), judgments())
+      and every run in result.failures { runner.came_from_test(run) }
+  }
+
   var search = Search.new(max_faults, max_runs), failures = List<Run<Verdict>>()
   while search.can_run() and failures.size != max_failures {
     invariant search.paths == paths_taken()
+    invariant judgments().size == search.runs
+    invariant failures.map(run => run.schedule.steps) == rules.chosen(search.paths, judgments())
+    invariant every run in failures { runner.came_from_test(run) }
 
     run = runner.run(search.next_plan(), test)
     search.record(run.schedule.steps)
-    if is_failure(run.verdict) { failures.push(run) }
+    if judge(run, is_failure) { failures.push(run) }
   }
 
   proof keeps_the_rules(search)
@@ -90,6 +113,14 @@ pub fn explore<Verdict: Owned>(
 
   Report { runs: search.runs, failures, coverage }
 }
+
+// Claims can't name the calls of a parameter, so is_failure is only ever called through this.
+fn judge<Verdict: Owned>(run: Run<Verdict>, is_failure: fn(Verdict) -> Bool) -> Bool {
+  is_failure(run.verdict)
+}
+
+// Whether each run was judged to have failed, in order.
+spec fn judgments() -> [Bool] { judge.calls.map(call => call.result else false) }
 
 // The path that each run's Faults recorded, in order.
 spec fn paths_taken() -> [List<Step>] {
@@ -104,6 +135,9 @@ pub fn replay<Verdict: Owned>(schedule: Schedule, test: fn(edit Faults) -> Verdi
   claim if fails problem {
     problem.schedule == schedule and problem.tells_apart(schedule.steps, paths_taken()[0])
   }
+
+  claim runner.call_test.calls.size == 1
+  claim if succeeds { runner.test_returned(paths_taken()[0], result) }
 
   runner.run(schedule, test).verdict
 }

@@ -44,7 +44,8 @@ pub fn run<Verdict: Owned>(
     (old schedule).allows(result.schedule.steps) and not result.schedule.is_open
   }
 
-  claim Faults.finish.calls.size == 1
+  claim if succeeds { came_from_test(result) }
+  claim call_test.calls.size == 1 and Faults.finish.calls.size == 1
   claim every Faults.finish returned path {
     (fails == not (old schedule).allows(path))
       and (if succeeds { result.schedule.steps == path })
@@ -55,10 +56,29 @@ pub fn run<Verdict: Owned>(
 
   plan = Frozen.of(schedule)
   var faults = Faults { plan }
-  verdict = test(edit faults)
+  verdict = call_test(edit faults, test)
   path = faults.finish()
   plan.verify(path)
   Run { verdict, schedule: Schedule { steps: path } }
+}
+
+// Claims can't name the calls of a parameter, so the test is only ever called through this.
+internal fn call_test<Verdict: Owned>(
+  edit faults: Faults,
+  test: fn(edit Faults) -> Verdict,
+) -> Verdict {
+  test(edit faults)
+}
+
+// Whether a call of the test took this path, and returned this verdict.
+pub spec fn test_returned<Verdict: Owned>(path: [Step], verdict: Verdict) -> Bool {
+  any call_test<Verdict>(faults, _) returned given {
+    faults.path == path and identical(given, verdict)
+  }
+}
+
+pub spec fn came_from_test<Verdict: Owned>(run: Run<Verdict>) -> Bool {
+  test_returned(run.schedule.steps, run.verdict) and not run.schedule.is_open
 }
 
 // Returns the path of a run that has ended.

@@ -48,6 +48,13 @@ pub spec fn could_be_one_test(a: [Step], b: [Step]) -> Bool {
   }
 }
 
+// The paths whose flag is true, in order.
+pub spec fn chosen(ran: [List<Step>], flags: [Bool]) -> [List<Step>] {
+  path = ran.last() else return []
+  is_chosen = flags.last() else return []
+  chosen(ran[..ran.size - 1], flags[..flags.size - 1]) + if is_chosen { [path] } else { [] }
+}
+
 // The last run and an earlier one took the same steps, and then differed as the problem says.
 pub spec fn is_shown_by(problem: Nondeterminism, ran: [List<Step>]) -> Bool {
   any earlier in 0..ran.size - 1 { problem.tells_apart(ran[earlier], ran[ran.size - 1]) }
