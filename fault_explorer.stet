@@ -6,7 +6,7 @@ pub module
 import ./faults as runner
 import ./rules
 import ./schedule as schedules
-import ./search { Search, keeps_the_rules }
+import ./search { Search, keeps_the_rules, next_plan_is_untried }
 
 pub type Faults = runner.Faults
 pub type Step = schedules.Step
@@ -71,6 +71,8 @@ pub fn explore<Verdict: Owned>(
     match result.coverage {
       :complete => rules.covers(paths_taken(), max_faults)
       :incomplete(faults) => rules.covers(paths_taken(), faults - 1)
+        and faults <= max_faults
+        and rules.leaves_untried(paths_taken(), faults)
         and (result.runs == max_runs or result.failures.size == max_failures)
     }
   }
@@ -105,6 +107,7 @@ pub fn explore<Verdict: Owned>(
   }
 
   proof keeps_the_rules(search)
+  proof if not search.is_complete() { next_plan_is_untried(search) }
   coverage: Coverage = if search.is_complete() {
     :complete
   } else {

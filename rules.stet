@@ -2,6 +2,8 @@
 // and know nothing of how the search works.
 import ./schedule { Nondeterminism, Step }
 
+part proofs/behavior
+
 pub spec fn faults_in(path: [Step]) -> Int { path.count(step => step.is_fault) }
 
 pub spec fn stays_within(ran: [List<Step>], max_faults: Int) -> Bool {
@@ -34,6 +36,23 @@ pub spec fn covers(ran: [List<Step>], max_faults: Int) -> Bool {
   }
 }
 
+// A combination with this many faults was within reach, and didn't run.
+pub spec fn leaves_untried(ran: [List<Step>], faults: Int) -> Bool {
+  if ran.is_empty() { return faults == 0 }
+  any run in 0..ran.size {
+    any at in 0..ran[run].size {
+      faults_in(ran[run][..at]) + 1 == faults and never_failed_at(ran, ran[run], at)
+    }
+  }
+}
+
+// No run took this path's steps up to the position, and then had a fault.
+pub spec fn never_failed_at(ran: [List<Step>], path: [Step], at: Int) -> Bool {
+  every other in ran {
+    not (fails_at(other, at) and at <= path.size and other[..at] == path[..at])
+  }
+}
+
 // Nothing that ran rules this path out. That's so for every path of a deterministic test.
 pub spec fn could_reach(ran: [List<Step>], path: [Step]) -> Bool {
   every other in ran { could_be_one_test(other, path) }
@@ -62,7 +81,7 @@ pub spec fn is_shown_by(problem: Nondeterminism, ran: [List<Step>]) -> Bool {
 
 // Any deterministic test that finishes is such a tree: a mark, what follows if it passes, and what
 // follows if it fails.
-pub spec type Behavior = done | visit(Text, Behavior, Behavior)
+pub type Behavior = done | visit(Text, Behavior, Behavior)
 
 pub spec fn can_take(test: Behavior, path: [Step]) -> Bool {
   match test {
@@ -100,5 +119,35 @@ pub proof fn one_test_shows_no_problem(test: Behavior, ran: [List<Step>], proble
     not problem.tells_apart(ran[earlier], ran[ran.size - 1])
   } by {
     paths_of_one_test_agree(test, ran[earlier], ran[ran.size - 1])
+  }
+}
+
+// Unlike a List, this may be of any length.
+pub spec data AnyPath { steps: List<Step> }
+
+// This shows that a deterministic test really has the combination that `leaves_untried` finds.
+pub proof fn one_test_has_untried_path(test: Behavior, ran: [List<Step>], faults: Int) {
+  require every path in ran { can_take(test, path) }
+  require leaves_untried(ran, faults)
+  claim has_untried_path(test, ran, faults)
+
+  if ran.is_empty() {
+    is_untried_path(test, ran, AnyPath { steps: without_faults(test) })
+  } else {
+    prove every run in 0..ran.size {
+      every at in 0..ran[run].size {
+        if faults_in(ran[run][..at]) + 1 == faults and never_failed_at(ran, ran[run], at) {
+          has_untried_path(test, ran, faults)
+        }
+      }
+    } by {
+      is_untried_path(test, ran, AnyPath { steps: with_last_fault(test, ran[run], at) })
+    }
+  }
+}
+
+pub spec fn has_untried_path(test: Behavior, ran: [List<Step>], faults: Int) -> Bool {
+  any path: AnyPath {
+    can_take(test, path.steps) and faults_in(path.steps) == faults and not ran.has(path.steps)
   }
 }

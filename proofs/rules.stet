@@ -155,3 +155,42 @@ proof fn forks_have_run(search: Search, run: Int) {
     if next.parent <= run { faults_only_grow(search, next.parent, run) }
   }
 }
+
+pub proof fn next_plan_is_untried(search: Search) {
+  require not search.is_complete()
+  claim faults_in(search.planned_steps()) <= search.max_faults
+  claim rules.leaves_untried(search.paths, faults_in(search.planned_steps()))
+
+  if search.runs > 0 {
+    next = search.forks[search.runs - 1]
+    parent = search.paths[next.parent]
+    faults_end_by(parent, next.position)
+    prove faults_in(search.planned_steps()) == faults_in(parent[..next.position]) + 1
+    prove every run in 0..search.runs {
+      not (fails_at(search.paths[run], next.position)
+        and search.paths[run][..next.position] == parent[..next.position])
+    } by {
+      has_not_taken_next_fork(search, run)
+    }
+
+    prove rules.never_failed_at(search.paths, parent, next.position)
+  }
+}
+
+// A run that took the next fork's fault would be that fork, or else have a parent that took it.
+proof fn has_not_taken_next_fork(search: Search, run: Int) {
+  spec next = search.forks[search.runs - 1]
+
+  require not search.is_complete(), 0 <= run < search.runs
+
+  claim not (fails_at(search.paths[run], next.position)
+    and search.paths[run][..next.position] == search.paths[next.parent][..next.position])
+
+  decreases run
+
+  if run > 0 {
+    fork = search.forks[run - 1]
+    has_not_taken_next_fork(search, fork.parent)
+    if fork.position == next.position { runs_differ(search, fork.parent, next.parent) }
+  }
+}
