@@ -65,6 +65,7 @@ pub fn explore<Verdict: Owned>(
     rules.has_no_repeats(paths_taken())
       and rules.stays_within(paths_taken(), max_faults)
       and rules.has_fewest_faults_first(paths_taken())
+      and rules.has_earliest_faults_first(paths_taken())
   }
 
   claim if succeeds {

@@ -16,6 +16,26 @@ pub spec fn has_fewest_faults_first(ran: [List<Step>]) -> Bool {
   }
 }
 
+// Of two runs with as many faults, the earlier has a fault at the first step where their faults
+// differ.
+pub spec fn has_earliest_faults_first(ran: [List<Step>]) -> Bool {
+  every later in 0..ran.size {
+    every earlier in 0..later {
+      if faults_in(ran[earlier]) == faults_in(ran[later]) { fails_sooner(ran[earlier], ran[later]) }
+    }
+  }
+}
+
+pub spec fn fails_sooner(a: [Step], b: [Step]) -> Bool {
+  any at in 0..a.size { fails_first_at(a, b, at) }
+}
+
+pub spec fn fails_first_at(a: [Step], b: [Step], at: Int) -> Bool {
+  fails_at(a, at)
+    and not fails_at(b, at)
+    and every earlier in 0..at { fails_at(a, earlier) == fails_at(b, earlier) }
+}
+
 // No two runs failed the same steps.
 pub spec fn has_no_repeats(ran: [List<Step>]) -> Bool {
   every later in 0..ran.size {

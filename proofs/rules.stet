@@ -9,6 +9,7 @@ pub spec fn Search.covered_faults(self) -> Int {
 pub proof fn keeps_the_rules(search: Search) {
   claim rules.stays_within(search.paths, search.max_faults)
   claim rules.has_fewest_faults_first(search.paths)
+  claim rules.has_earliest_faults_first(search.paths)
   claim rules.has_no_repeats(search.paths)
   claim covers(search.paths, search.covered_faults())
 
@@ -22,6 +23,16 @@ pub proof fn keeps_the_rules(search: Search) {
     }
   } by {
     faults_only_grow(search, earlier, later)
+  }
+
+  prove every later in 0..search.runs {
+    every earlier in 0..later {
+      if faults_in(search.paths[earlier]) == faults_in(search.paths[later]) {
+        rules.fails_sooner(search.paths[earlier], search.paths[later])
+      }
+    }
+  } by {
+    ties_fail_sooner(search, earlier, later)
   }
 
   prove every later in 0..search.runs {
@@ -72,6 +83,34 @@ proof fn faults_only_grow(search: Search, earlier: Int, later: Int) {
   if 0 < earlier < later {
     faults_only_grow(search, search.forks[earlier - 1].parent, search.forks[later - 1].parent)
   }
+}
+
+// Siblings first differ at the elder's fork, and other runs where their parents do.
+spec fn parting_step(forks: [Fork], earlier: Int, later: Int) -> Int {
+  decreases max(later, 0)
+
+  first = forks.get(earlier - 1) else return 0
+  second = forks.get(later - 1) else return 0
+  if first.parent == second.parent or second.parent >= later { return first.position }
+  parting_step(forks, first.parent, second.parent)
+}
+
+proof fn ties_fail_sooner(search: Search, earlier: Int, later: Int) {
+  spec at = parting_step(search.forks, earlier, later)
+
+  require 0 <= earlier < later < search.runs
+  require faults_in(search.paths[earlier]) == faults_in(search.paths[later])
+
+  claim rules.fails_first_at(search.paths[earlier], search.paths[later], at)
+  claim at < plan_size(search.forks, later)
+
+  decreases later
+
+  adds_one_fault(search, earlier)
+  adds_one_fault(search, later)
+  first = search.forks[earlier - 1]
+  second = search.forks[later - 1]
+  if first.parent != second.parent { ties_fail_sooner(search, first.parent, second.parent) }
 }
 
 // Two runs with the same faults would have the same last fault, and parents with the same faults.
