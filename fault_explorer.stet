@@ -124,10 +124,10 @@ fn judge<Verdict: Owned>(run: Run<Verdict>, is_failure: fn(Verdict) -> Bool) -> 
 }
 
 // Whether each run was judged to have failed, in order.
-spec fn judgments() -> [Bool] { judge.calls.map(call => call.result else false) }
+internal spec fn judgments() -> [Bool] { judge.calls.map(call => call.result else false) }
 
 // The path that each run's Faults recorded, in order.
-spec fn paths_taken() -> [List<Step>] {
+internal spec fn paths_taken() -> [List<Step>] {
   runner.Faults.finish.calls.map(call => call.result else [])
 }
 

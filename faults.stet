@@ -14,6 +14,11 @@ pub fn Faults.disabled() -> Faults {
 // such a run never reaches the report.
 pub fn Faults.schedule(self) -> Schedule { @plan }
 
+// What other modules' claims may read of a Faults.
+internal spec fn Faults.path_so_far(self) -> [Step] { @path }
+internal spec fn Faults.is_recording(self) -> Bool { @is_enabled }
+internal spec fn Faults.is_fresh(self) -> Bool { @is_enabled and @path.is_empty() }
+
 // Marks an operation that can fail, and says whether it has to fail this time. Each call counts
 // separately, even with the same name.
 pub fn Faults.should_fail(edit self, mark: Str) -> Bool {

@@ -1,6 +1,11 @@
 // This file is only here for its proofs. A function that takes a test is proved for the tests that
-// the package gives it, so this gives it one that may do anything.
-import ./fault_explorer { Faults, Nondeterminism, Report, Schedule, explore, replay }
+// the package gives it, so this gives it one that may do anything, and one that's deterministic.
+import ./fault_explorer {
+  Faults, Nondeterminism, Report, Schedule, Step, explore, replay, paths_taken, judgments,
+}
+import ./rules { faults_in }
+
+part proofs/steady
 
 // Nothing is assumed about these answers, not even that they're the same from one run to the next.
 pub port AnyTest {
@@ -19,4 +24,106 @@ pub fn replay_any_test(schedule: Schedule) -> Int { replay(schedule, any_test) }
 
 pub fn explore_any_test(max_faults: Size, max_runs: Size?, max_failures: Size?) -> Report<Int> {
   explore(max_faults, any_test, verdict => AnyTest.is_failure(verdict), max_runs, max_failures)
+}
+
+// Any deterministic test: all that it does depends only on the steps that it has taken.
+pub port SteadyTest {
+  next_mark(path: [Step]) pure -> Text?
+  verdict(path: [Step]) pure -> Int
+  is_failure(verdict: Int) pure -> Bool
+}
+
+fn steady_test(edit faults: Faults) -> Int {
+  claim if (old faults).is_fresh() {
+    is_reachable(faults.path_so_far()) and result == SteadyTest.verdict(faults.path_so_far())
+  }
+
+  var path = List<Step>()
+  while SteadyTest.next_mark(path) is some(mark) {
+    invariant can_begin(path)
+    invariant if (old faults).is_fresh() { faults.path_so_far() == path and faults.is_recording() }
+
+    path.push(Step { mark, is_fault: faults.should_fail(mark) })
+  }
+
+  SteadyTest.verdict(path)
+}
+
+spec fn can_begin(path: [Step]) -> Bool {
+  every at, step in path { SteadyTest.next_mark(path[..at]) == step.mark }
+}
+
+// Whether the test takes this whole path, if it's given these faults.
+spec fn is_reachable(path: [Step]) -> Bool {
+  can_begin(path) and SteadyTest.next_mark(path) is none
+}
+
+spec fn ends_badly(path: [Step]) -> Bool { SteadyTest.is_failure(SteadyTest.verdict(path)) }
+
+pub fn explore_steady_test(max_faults: Size, max_runs: Size?, max_failures: Size?) -> Report<Int> {
+  // It's never accused of nondeterminism.
+  claim succeeds
+
+  // Only its own paths run, and a complete search has run all of those within the limit.
+  claim every path in paths_taken() { is_reachable(path) }
+  claim if succeeds and result.coverage is :complete {
+    every path: List<Step> {
+      if is_reachable(path) and faults_in(path) <= max_faults { paths_taken().has(path) }
+    }
+  }
+
+  // Just the runs that end badly are reported, each with a schedule that replays its verdict.
+  claim if succeeds {
+    result.failures.map(run => run.schedule.steps) == paths_taken().filter(path => ends_badly(path))
+  }
+
+  claim if succeeds {
+    every run in result.failures { replays_as(run.schedule, run.verdict) }
+  }
+
+  // The worst that could happen is a pass for code that some faults within the limit would break.
+  claim if succeeds and result.passed() {
+    every path: List<Step> {
+      if is_reachable(path) and faults_in(path) <= max_faults { not ends_badly(path) }
+    }
+  }
+
+  report = search_steady_test(max_faults, max_runs, max_failures) catch problem {
+    proof shows_no_problem(paths_taken(), problem)
+    fail problem
+  }
+
+  proof chooses_bad_paths(paths_taken(), judgments())
+  proof if report.coverage is :complete { covers_reachable_paths(paths_taken(), max_faults) }
+  report
+}
+
+// The prover carries these claims around explore's loop, which it wouldn't do for a step.
+fn search_steady_test(max_faults: Size, max_runs: Size?, max_failures: Size?) -> Report<Int> {
+  claim every path in paths_taken() { is_reachable(path) }
+  claim every run, is_failed in judgments() {
+    run < paths_taken().size and is_failed == ends_badly(paths_taken()[run])
+  }
+
+  explore(
+    max_faults,
+    steady_test,
+    verdict => SteadyTest.is_failure(verdict),
+    max_runs,
+    max_failures,
+  )
+}
+
+pub fn replay_steady_test(schedule: Schedule) -> Int {
+  // A whole run's schedule replays exactly when the test has that path, and gives its verdict.
+  claim if not schedule.is_open { succeeds == is_reachable(schedule.steps) }
+  claim if succeeds and not schedule.is_open { replays_as(schedule, result) }
+
+  replay(schedule, steady_test)
+}
+
+spec fn replays_as(schedule: Schedule, verdict: Int) -> Bool {
+  not schedule.is_open
+    and is_reachable(schedule.steps)
+    and verdict == SteadyTest.verdict(schedule.steps)
 }
