@@ -127,3 +127,10 @@ spec fn replays_as(schedule: Schedule, verdict: Int) -> Bool {
     and is_reachable(schedule.steps)
     and verdict == SteadyTest.verdict(schedule.steps)
 }
+
+// A failure that's saved as text is read back as the same schedule.
+pub fn reads_back(schedule: Schedule) -> Bool {
+  claim result
+
+  Schedule.parse("{schedule}") == schedule
+}

@@ -1,5 +1,7 @@
 // A run's path through a test's marks, and the rule for when a rerun has strayed from it.
 
+part proofs/text
+
 // One visit to a mark, and whether the operation was made to fail.
 pub data Step { mark: Text, is_fault: Bool = false }
 
@@ -97,8 +99,12 @@ const open_ending = "..."
 
 pub Schedule is Shown, FromText {
   fn text(self) -> Text {
+    claim result == @spelling()
+
     var line = ""
-    for step in @steps {
+    for at, step in @steps {
+      invariant line == spelling_of(@steps[..at])
+
       if step.is_fault { line.push('!') }
       line.add(escape(step.mark))
       line.add(separator)
@@ -110,12 +116,32 @@ pub Schedule is Shown, FromText {
   fn read(text: Str) -> Schedule? { Schedule.parse(text) }
 }
 
+pub spec fn Schedule.spelling(self) -> [u8] {
+  spelling_of(@steps) + if @is_open { open_ending.bytes } else { closed_ending.bytes }
+}
+
+spec fn spelling_of(steps: [Step]) -> [u8] {
+  steps.flat_map(step => word_of(step) + separator.bytes)
+}
+
+spec fn word_of(step: Step) -> [u8] {
+  (if step.is_fault { "!".bytes } else { [] }) + step.mark.bytes.percent_encoded(unescaped, false)
+}
+
 // Reads what a schedule prints, or returns none if the text isn't a schedule.
 pub fn Schedule.parse(text: Str) -> Schedule? {
+  claim every schedule: Schedule {
+    if text == schedule.spelling() { result == schedule }
+  } by {
+    splits_into_words(schedule)
+  }
+
   var words = text.trim_end().split_text(separator), steps = List<Step>()
   ending = try words.pop()
   if ending != closed_ending and ending != open_ending { return none }
-  for word in words {
+  for at, word in words {
+    invariant steps.size == at and every done, step in steps { reads_as(words[done], step) }
+
     mark = try word.trim_prefix("!").percent_decode()
     steps.push(Step { mark, is_fault: word.starts_with("!") })
   }

@@ -12,6 +12,10 @@ test "any schedule reads back from its text" (schedule: Schedule) {
   expect Schedule.parse("{schedule}") == schedule
 }
 
+test "a schedule can be read wherever any FromText can" (schedule: Schedule) {
+  expect Schedule.read("{schedule}") == schedule
+}
+
 test "marks that look like the format read back too" {
   marks = ["", " ", "!", " > ", ">", "end", "...", "%41", "+", "支払い\r\n"]
   for first in marks {
