@@ -78,6 +78,12 @@ pub fn explore<Verdict: Owned>(
     }
   }
 
+  // The limits also hold in a search that ends in nondeterminism, a panic or a hang.
+  claim before runner.run(plan, _) {
+    rules.faults_in(plan.steps) <= max_faults
+      and if max_runs is some(most) { runner.run.calls.size < most }
+  }
+
   // Nondeterminism is only reported if the last run really did part ways with an earlier one.
   claim if fails problem { rules.is_shown_by(problem, paths_taken()) }
 
@@ -102,6 +108,7 @@ pub fn explore<Verdict: Owned>(
     invariant failures.map(run => run.schedule.steps) == rules.chosen(search.paths, judgments())
     invariant every run in failures { runner.came_from_test(run) }
 
+    proof next_plan_is_untried(search)
     run = runner.run(search.next_plan(), test)
     search.record(run.schedule.steps)
     if judge(run, is_failure) { failures.push(run) }

@@ -13,6 +13,10 @@ pub fn Schedule.fault_count(self) -> Size { @steps.count(step => step.is_fault) 
 
 // For trying a fix: the same faults, after which the mended code may recover in its own way.
 pub fn Schedule.through_last_fault(self) -> Schedule {
+  claim result.is_open and result.steps.is_prefix_of(@steps)
+  claim every at in result.steps.size..@steps.size { not @steps[at].is_fault }
+  claim if result.steps.last() is some(step) { step.is_fault }
+
   size = if @steps.find_last_where(step => step.is_fault) is some(last) { last + 1 } else { 0 }
   Schedule { steps: copy @steps[..size], is_open: true }
 }

@@ -79,6 +79,7 @@ test "a search stops at the first run that strays, and says where" (
 
   (paths, expected) = unsteady.search(max_faults)
   expect ran == paths and reported == expected
+  expect ran.all(path => fault_count(path) <= max_faults)
 
   if reported is some(problem) {
     // The verdict of the run that strayed is never judged.
