@@ -40,6 +40,7 @@ fn steady_test(edit faults: Faults) -> Int {
 
   var path = List<Step>()
   while SteadyTest.next_mark(path) is some(mark) {
+    // The test has kept to its own marks, and its Faults has recorded the same steps.
     invariant can_begin(path)
     invariant if (old faults).is_fresh() { faults.path_so_far() == path and faults.is_recording() }
 

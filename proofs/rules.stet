@@ -22,6 +22,7 @@ pub proof fn keeps_the_rules(search: Search) {
       faults_in(search.paths[earlier]) <= faults_in(search.paths[later])
     }
   } by {
+    // Each run has one fault more than its parent, and parents are in order too.
     faults_only_grow(search, earlier, later)
   }
 
@@ -120,9 +121,7 @@ proof fn runs_differ(search: Search, earlier: Int, later: Int) {
   decreases later
 
   a = search.paths[earlier]
-  b = search.paths[later]
   second = search.forks[later - 1]
-  prove fails_at(b, second.position)
   if earlier > 0 {
     first = search.forks[earlier - 1]
     prove fails_at(a, first.position)
@@ -203,8 +202,6 @@ pub proof fn next_plan_is_untried(search: Search) {
   if search.runs > 0 {
     next = search.forks[search.runs - 1]
     parent = search.paths[next.parent]
-    faults_end_by(parent, next.position)
-    prove faults_in(search.planned_steps()) == faults_in(parent[..next.position]) + 1
     prove every run in 0..search.runs {
       not (fails_at(search.paths[run], next.position)
         and search.paths[run][..next.position] == parent[..next.position])

@@ -1,32 +1,15 @@
 // Applies the claims of explore to the paths of a deterministic test.
 part of proved
 
-proof fn reachable_paths_agree(a: [Step], b: [Step]) {
-  require is_reachable(a), is_reachable(b)
-  claim rules.could_be_one_test(a, b)
-}
-
 proof fn shows_no_problem(ran: [List<Step>], problem: Nondeterminism) {
   require every path in ran { is_reachable(path) }
   claim not rules.is_shown_by(problem, ran)
-
-  prove every earlier in 0..ran.size - 1 {
-    not problem.tells_apart(ran[earlier], ran[ran.size - 1])
-  } by {
-    reachable_paths_agree(ran[earlier], ran[ran.size - 1])
-  }
 }
 
 proof fn covers_reachable_paths(ran: [List<Step>], max_faults: Int) {
   require rules.covers(ran, max_faults), every path in ran { is_reachable(path) }
   claim every path: List<Step> {
     if is_reachable(path) and faults_in(path) <= max_faults { ran.has(path) }
-  } by {
-    prove every other in ran { rules.could_be_one_test(other, path) } by {
-      reachable_paths_agree(other, path)
-    }
-
-    prove rules.could_reach(ran, path)
   }
 
   claim if every path in ran { not ends_badly(path) } {

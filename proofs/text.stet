@@ -32,7 +32,7 @@ proof fn splits_into_words(schedule: Schedule) {
   claim schedule.spelling().text_parts(separator)
     == schedule.steps.map(step => word_of(step)) + [ending]
   claim schedule.spelling().last() == ending.last()
-  claim every step in schedule.steps { reads_as(word_of(step), step) } by { word_reads_back(step) }
+  claim every step in schedule.steps { reads_as(word_of(step), step) }
 
   splits_after_steps(schedule.steps, ending)
 }
