@@ -84,6 +84,10 @@ pub fn explore<Verdict: Owned>(
       and if max_runs is some(most) { runner.run.calls.size < most }
   }
 
+  // A run that strays ends the search, and its verdict is never judged.
+  claim if succeeds { runner.run never failed }
+  claim before judge<Verdict>(_, _) { runner.run never failed }
+
   // Nondeterminism is only reported if the last run really did part ways with an earlier one.
   claim if fails problem { rules.is_shown_by(problem, paths_taken()) }
 
