@@ -57,19 +57,47 @@ demo/main.stet is a longer example, with a retry, a budget and a fix.
   path, at about 70 bytes a step, so set `max_failures` on a large search.
 
 ## What's proved
-These are proved of `explore`, for a stand-in test that may visit any marks and return any Int
-(proved.stet). They're about the paths that its Faults recorded, in a search that returns a report.
-- If it says that it's complete, every combination within the limit that a deterministic test can
-  reach has run. If it says `:incomplete(n)`, so has every one of fewer than n faults.
-- No combination runs twice, none has more faults than the limit, and those with fewer come first.
-- It never goes over a budget, and is only incomplete if one was used up.
+`explore` and `replay` are proved for two stand-in tests, in proved.stet.
 
-Of a single run, it's proved that an operation fails exactly when the schedule says so, and that the
-path is refused as nondeterminism exactly when it strays from the schedule.
+**For any deterministic test,** whose marks and verdict depend only on the steps that it has taken:
+- A search never accuses it of nondeterminism.
+- A complete search has run every combination that the test can reach within the limit.
+- If the report has `passed()`, none of those combinations makes the test fail.
+- Each failure's schedule replays it, with the same verdict.
+
+**For any test, even one that changes between runs,** in a search that returns a report:
+- No combination runs twice, and none has more faults than the limit. Those with fewer come first,
+  and among those with as many, the one whose faults come earliest.
+- The failures are just the runs that `is_failure` picked, in order, each with its own verdict and
+  its whole path.
+- It never goes over a budget, and is only incomplete if one was used up.
+- If it says `:incomplete(n)`, n is within the limit, and a combination of n faults really was left
+  untried. If the test is deterministic, every one of fewer has run.
+
+**Of nondeterminism:**
+- A run is refused exactly when it strays from its schedule, and then its verdict is never judged or
+  returned. An operation fails exactly when the schedule says so.
+- A search only reports it if its last run and an earlier one took the same steps, and then went
+  different ways. There and in a replay, the position, the expected mark and the found mark are
+  those of the first difference.
+- Even a search that ends that way, or in a panic, never starts a run past `max_runs`, or with a
+  schedule of more faults than the limit.
+
+**Of schedules:** each reads back from its text, and `through_last_fault` keeps just the steps up to
+the last fault.
+
+## Where the proofs stop
+- The stand-ins return an Int, and only use their Faults to call `should_fail`. Other types of
+  verdict, and a test that lends its Faults to a fake, are only tested.
+- They're about calls that end. That a search finishes, and that the explorer doesn't panic, is only
+  tested.
+- Nothing proves that your test is deterministic. That's checked at run time, and only as far as
+  "Writing a test" says. That it put its Faults back is checked at run time too.
 
 ## What's only tested
-These are tested on examples, and the first three also against brute force on generated tests.
-- Every failing run is reported with its own verdict, and its schedule replays it.
-- A deterministic test is never accused of nondeterminism.
-- An incomplete search really did leave a combination of n faults untried.
-- Schedules read back from their text, and reports and errors say the right thing.
+- Reports and errors print the right thing, and `Schedule.parse` refuses text that's cut short or
+  badly escaped.
+- `faults.schedule()` replays the run in progress, and `Faults.disabled()` never fails.
+
+The search is also compared with slow models on generated tests, including ones that change between
+runs, and test/large.stet runs large searches. The times and sizes above were measured by hand.
