@@ -120,11 +120,9 @@ proof fn runs_differ(search: Search, earlier: Int, later: Int) {
   claim not has_same_faults(search.paths[earlier], search.paths[later])
   decreases later
 
-  a = search.paths[earlier]
   second = search.forks[later - 1]
   if earlier > 0 {
     first = search.forks[earlier - 1]
-    prove fails_at(a, first.position)
     if first.position == second.position { runs_differ(search, first.parent, second.parent) }
   }
 }
@@ -208,8 +206,6 @@ pub proof fn next_plan_is_untried(search: Search) {
     } by {
       has_not_taken_next_fork(search, run)
     }
-
-    prove rules.never_failed_at(search.paths, parent, next.position)
   }
 }
 
