@@ -34,6 +34,12 @@ test "text that's cut short or badly escaped isn't a schedule" {
   expect Schedule.parse(each("", "charge > !ticket", "charge > ", "%f > end", "%ff > end")) is none
 }
 
+test "a schedule that a log has shortened isn't a schedule" {
+  schedule = Schedule { steps: List.filled(199, pass("write")) + [fault("write")] }
+  logged: LogLine = "{schedule}"
+  expect Schedule.parse(logged.unquoted()) is none
+}
+
 test "nondeterminism says where the run strayed" {
   schedule = Schedule { steps: [pass("open"), fault("read")], is_open: true }
   problem = Nondeterminism { schedule, position: 1, expected: "read", found: none }
