@@ -40,6 +40,15 @@ test "a schedule that a log has shortened isn't a schedule" {
   expect Schedule.parse(logged.unquoted()) is none
 }
 
+test "text that's cut anywhere and marked as shortened isn't a schedule" (schedule: Schedule) {
+  text = "{schedule}"
+  for size in 0..text.size {
+    for ellipsis in ["...", " ...", "…", "[...]"] {
+      expect Schedule.parse(text[..size] + ellipsis) is none
+    }
+  }
+}
+
 test "nondeterminism says where the run strayed" {
   schedule = Schedule { steps: [pass("open"), fault("read")], is_open: true }
   problem = Nondeterminism { schedule, position: 1, expected: "read", found: none }
