@@ -26,7 +26,7 @@
 - A budget of 0 runs nothing, and is incomplete. One that's just enough leaves the search complete.
 - A run that has strayed is left to finish, and gets a fault only where both the position and the
   name match its schedule.
-- A schedule's text finishes with `end`, or with `...` if any path may follow. Text with neither is
+- A schedule's text finishes with `end`, or with `any` if any path may follow. Text with neither is
   refused. Characters outside printable ASCII, and those of the format or of string literals, are
   written as `%XX`.
 - `Nondeterminism.position` counts from 0, and its message counts steps from 1.

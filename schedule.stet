@@ -95,11 +95,11 @@ fn Schedule.first_difference(self, path: [Step]) -> Size? {
 }
 
 // A schedule's text is one line, such as "charge > !ticket > refund > end", where ! marks a fault.
-// An open one finishes with "..." instead. Without either, a line that lost its end in being copied
-// would be read as a shorter schedule.
+// An open one finishes with "any" instead. Without either, a line that lost its end in being copied
+// would be read as a shorter schedule. Neither may be "...", which a log adds when it cuts a line.
 const separator = " > "
 const closed_ending = "end"
-const open_ending = "..."
+const open_ending = "any"
 
 pub Schedule is Shown, FromText {
   fn text(self) -> Text {

@@ -4,7 +4,7 @@ import ./helpers { fault, pass }
 test "a schedule prints as one line" {
   schedule = Schedule { steps: [pass("charge card"), fault("ticket"), pass("refund")] }
   expect "{schedule}" == "charge card > !ticket > refund > end"
-  expect "{Schedule { steps: [fault("a > b!\n")], is_open: true }}" == "!a %3E b%21%0A > ..."
+  expect "{Schedule { steps: [fault("a > b!\n")], is_open: true }}" == "!a %3E b%21%0A > any"
   expect "{Schedule { steps: [] }}" == "end"
 }
 
@@ -17,7 +17,7 @@ test "a schedule can be read wherever any FromText can" (schedule: Schedule) {
 }
 
 test "marks that look like the format read back too" {
-  marks = ["", " ", "!", " > ", ">", "end", "...", "%41", "+", "支払い\r\n"]
+  marks = ["", " ", "!", " > ", ">", "end", "any", "...", "%41", "+", "支払い\r\n"]
   for first in marks {
     for second in marks {
       schedule = Schedule { steps: [pass(first), fault(second), pass(second)] }
@@ -54,5 +54,5 @@ test "nondeterminism says where the run strayed" {
   problem = Nondeterminism { schedule, position: 1, expected: "read", found: none }
   expect "{problem}"
     == "nondeterminism at step 2: expected the mark 'read', "
-      + "but found the end of the run, while following open > !read > ..."
+      + "but found the end of the run, while following open > !read > any"
 }
