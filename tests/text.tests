@@ -34,6 +34,12 @@ test "text that's cut short or badly escaped isn't a schedule" {
   expect Schedule.parse(each("", "charge > !ticket", "charge > ", "%f > end", "%ff > end")) is none
 }
 
+test "text that's cut inside a mark that begins like an ending isn't a schedule" {
+  mark = each("end transaction", "any replica")
+  text = "{Schedule { steps: [pass("begin"), pass(mark), fault("sync")] }}"
+  expect Schedule.parse(text[.."begin > end".size]) is none
+}
+
 test "a schedule that a log has shortened isn't a schedule" {
   schedule = Schedule { steps: List.filled(199, pass("write")) + [fault("write")] }
   logged: LogLine = "{schedule}"
