@@ -140,6 +140,15 @@ pub fn Schedule.parse(text: Str) -> Schedule? {
     splits_into_words(schedule)
   }
 
+  // Text that has lost its end is never read as some other schedule.
+  claim every schedule: Schedule {
+    if text.bytes.is_prefix_of(schedule.spelling()) and text != schedule.spelling() {
+      result is none
+    }
+  } by {
+    cut_text_has_no_ending(schedule, text.trim_end().bytes)
+  }
+
   var words = text.trim_end().split_text(separator), steps = List<Step>()
   ending = try words.pop()
   if ending != closed_ending and ending != open_ending { return none }

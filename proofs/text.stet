@@ -36,3 +36,53 @@ proof fn splits_into_words(schedule: Schedule) {
 
   splits_after_steps(schedule.steps, ending)
 }
+
+spec fn has_ending(text: [u8]) -> Bool {
+  text.text_parts(separator).last() is some(word) and (word == open_ending or word == closed_ending)
+}
+
+proof fn word_begins_unlike_an_ending(step: Step) {
+  claim not closed_ending.bytes.is_prefix_of(word_of(step))
+  claim not open_ending.bytes.is_prefix_of(word_of(step))
+}
+
+proof fn is_one_word(text: [u8]) {
+  require every at in 0..text.size - 1 { text[at] != '>' }
+  claim text.text_parts(separator) == [text]
+}
+
+proof fn cut_steps_have_no_ending(steps: [Step], ending: [u8], text: [u8]) {
+  require ending == open_ending or ending == closed_ending
+  require text.is_prefix_of(spelling_of(steps) + ending), text != spelling_of(steps) + ending
+  claim not has_ending(text)
+  decreases steps.size
+
+  if steps.is_empty() {
+    is_one_word(text)
+  } else {
+    word = word_of(steps[0])
+    rest = spelling_of(steps[1..]) + ending
+    word_reads_back(steps[0])
+    prove spelling_of(steps) + ending == word + separator.bytes + rest
+    if text.size < word.size + separator.size {
+      word_begins_unlike_an_ending(steps[0])
+      is_one_word(text)
+    } else {
+      tail = text[word.size + separator.size..]
+      prove text == word + separator.bytes + tail
+      splits_after_word(word, tail)
+      cut_steps_have_no_ending(steps[1..], ending, tail)
+    }
+  }
+}
+
+proof fn cut_text_has_no_ending(schedule: Schedule, text: [u8]) {
+  spec ending = if schedule.is_open { open_ending.bytes } else { closed_ending.bytes }
+  claim if text.is_prefix_of(schedule.spelling()) and text != schedule.spelling() {
+    not has_ending(text)
+  }
+
+  if text.is_prefix_of(schedule.spelling()) and text != schedule.spelling() {
+    cut_steps_have_no_ending(schedule.steps, ending, text)
+  }
+}
