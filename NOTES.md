@@ -28,5 +28,5 @@
   name match its schedule.
 - A schedule's text finishes with `end`, or with `any` if any path may follow. Text with neither is
   refused. Characters outside printable ASCII, and those of the format or of string literals, are
-  written as `%XX`.
+  written as `%XX`. So is the first letter of a step that would begin with `end` or `any`.
 - `Nondeterminism.position` counts from 0, and its message counts steps from 1.

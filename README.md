@@ -83,8 +83,8 @@ demo/main.stet is a longer example, with a retry, a budget and a fix.
 - Even a search that ends that way, or in a panic, never starts a run past `max_runs`, or with a
   schedule of more faults than the limit.
 
-**Of schedules:** each reads back from its text, and `through_last_fault` keeps just the steps up to
-the last fault.
+**Of schedules:** each reads back from its text, and that text is refused if any of its end is
+missing. `through_last_fault` keeps just the steps up to the last fault.
 
 ## Where the proofs stop
 - The stand-ins return an Int, and only use their Faults to call `should_fail`. Other types of
@@ -95,8 +95,8 @@ the last fault.
   "Writing a test" says. That it put its Faults back is checked at run time too.
 
 ## What's only tested
-- Reports and errors print the right thing, and `Schedule.parse` refuses text that's cut short or
-  badly escaped.
+- Reports and errors print the right thing, and `Schedule.parse` refuses text that a log has
+  shortened, or that's badly escaped.
 - `faults.schedule()` replays the run in progress, and `Faults.disabled()` never fails.
 
 The search is also compared with slow models on generated tests, including ones that change between

@@ -109,8 +109,7 @@ pub Schedule is Shown, FromText {
     for at, step in @steps {
       invariant line == spelling_of(@steps[..at])
 
-      if step.is_fault { line.push('!') }
-      line.add(escape(step.mark))
+      line.add(step.word())
       line.add(separator)
     }
 
@@ -118,6 +117,20 @@ pub Schedule is Shown, FromText {
   }
 
   fn read(text: Str) -> Schedule? { Schedule.parse(text) }
+}
+
+// A word that would begin like an ending has its first letter escaped, or a line that was cut there
+// would seem whole.
+fn Step.word(self) -> Text {
+  claim result == word_of(self)
+
+  mark = escape(@mark)
+  if @is_fault { return "!" + mark }
+  if mark.starts_with(closed_ending) or mark.starts_with(open_ending) {
+    return mark[..1].percent_encode(keep: nothing) + mark[1..]
+  }
+
+  mark
 }
 
 pub spec fn Schedule.spelling(self) -> [u8] {
@@ -129,7 +142,11 @@ spec fn spelling_of(steps: [Step]) -> [u8] {
 }
 
 spec fn word_of(step: Step) -> [u8] {
-  (if step.is_fault { "!".bytes } else { [] }) + step.mark.bytes.percent_encoded(unescaped, false)
+  mark = step.mark.bytes.percent_encoded(unescaped, false)
+  if step.is_fault { return "!".bytes + mark }
+  if "end".bytes.is_prefix_of(mark) { return "%65".bytes + mark[1..] }
+  if "any".bytes.is_prefix_of(mark) { return "%61".bytes + mark[1..] }
+  mark
 }
 
 // Reads what a schedule prints, or returns none if the text isn't a schedule.
@@ -165,5 +182,6 @@ pub fn Schedule.parse(text: Str) -> Schedule? {
 // Besides the format's own characters, this leaves out those that would stop a schedule from being
 // pasted into a string literal.
 const unescaped = ascii_set_where(c => c is ' '..='~' and not "!>%\"'`\\\{}".has(c))
+const nothing = ascii_set("")
 
 fn escape(mark: Str) -> Text { mark.percent_encode(keep: unescaped) }

@@ -1,4 +1,5 @@
-// Shows that a schedule's text splits into one word for each step, and that each reads back.
+// Shows that a schedule's text splits into one word for each step, that each reads back, and that
+// only the whole text has an ending.
 part of schedule
 
 spec fn reads_as(word: [u8], step: Step) -> Bool {

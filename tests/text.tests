@@ -26,6 +26,12 @@ test "marks that look like the format read back too" {
   }
 }
 
+test "a mark that begins like an ending is escaped, but is read either way" {
+  schedule = Schedule { steps: [pass("end turn"), pass("any"), fault("end turn"), pass("send")] }
+  expect "{schedule}" == "%65nd turn > %61ny > !end turn > send > end"
+  expect Schedule.parse("end turn > any > !end turn > send > end") == schedule
+}
+
 test "a schedule may be followed by a line ending" {
   expect Schedule.parse("!ticket > end\n") == Schedule { steps: [fault("ticket")] }
 }
