@@ -40,6 +40,13 @@ test "text that's cut short or badly escaped isn't a schedule" {
   expect Schedule.parse(each("", "charge > !ticket", "charge > ", "%f > end", "%ff > end")) is none
 }
 
+test "text that was indented, wrapped or run together in being copied isn't a schedule" {
+  expect Schedule.parse("  !charge > end") is none
+  expect Schedule.parse("charge >\n!ticket > end") is none
+  expect Schedule.parse("hold\nseat > end") is none
+  expect Schedule.parse("!charge > end\ncharge > !ticket > end") is none
+}
+
 test "text that's cut inside a mark that begins like an ending isn't a schedule" {
   mark = each("end transaction", "any replica")
   text = "{Schedule { steps: [pass("begin"), pass(mark), fault("sync")] }}"
