@@ -47,6 +47,26 @@ test "text that was indented, wrapped or run together in being copied isn't a sc
   expect Schedule.parse("!charge > end\ncharge > !ticket > end") is none
 }
 
+table Piece | text: Str {
+  name      | "write"
+  separator | " > "
+  fault     | "!"
+  arrow     | ">"
+  space     | " "
+  tab       | "\t"
+  feed      | "\n"
+  carriage  | "\r"
+}
+
+test "text is only read as a schedule that has all of its steps and faults" (pieces: List<Piece>) {
+  text = pieces.map(piece => piece.text).join("") + " > end"
+  if Schedule.parse(text) is some(schedule) {
+    expect schedule.steps.size == text.count(">")
+    expect schedule.fault_count() == text.count("!")
+    expect not text.has('\n') and not text.has('\r') and not text.has('\t')
+  }
+}
+
 test "text that's cut inside a mark that begins like an ending isn't a schedule" {
   mark = each("end transaction", "any replica")
   text = "{Schedule { steps: [pass("begin"), pass(mark), fault("sync")] }}"
