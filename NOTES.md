@@ -29,4 +29,6 @@
 - A schedule's text finishes with `end`, or with `any` if any path may follow. Text with neither is
   refused. Characters outside printable ASCII, and those of the format or of string literals, are
   written as `%XX`. So is the first letter of a step that would begin with `end` or `any`.
+- Text is refused if a mark has an unescaped `!`, `>` or character below the space. Any other
+  character may be typed as it is.
 - `Nondeterminism.position` counts from 0, and its message counts steps from 1.

@@ -172,12 +172,18 @@ pub fn Schedule.parse(text: Str) -> Schedule? {
   for at, word in words {
     invariant steps.size == at and every done, step in steps { reads_as(words[done], step) }
 
-    mark = try word.trim_prefix("!").percent_decode()
+    escaped = word.trim_prefix("!")
+    if escaped.bytes.any(c => signs_of_damage.has(c)) { return none }
+    mark = try escaped.percent_decode()
     steps.push(Step { mark, is_fault: word.starts_with("!") })
   }
 
   Schedule { steps, is_open: ending == open_ending }
 }
+
+// A mark only has one of these unescaped if the text was indented, wrapped or joined to another
+// line. Reading it would lose a step or a fault, and a replay would then blame the test.
+const signs_of_damage = ascii_set_where(c => c < ' ' or c == '!' or c == '>')
 
 // Besides the format's own characters, this leaves out those that would stop a schedule from being
 // pasted into a string literal.

@@ -3,8 +3,10 @@
 part of schedule
 
 spec fn reads_as(word: [u8], step: Step) -> Bool {
+  start = if step.is_fault { 1 } else { 0 }
   step.is_fault == (word.get(0) == '!')
-    and word[if step.is_fault { 1 } else { 0 }..].percent_decoded(false) == some(step.mark.bytes)
+    and (every c in word[start..] { not signs_of_damage.has(c) })
+    and word[start..].percent_decoded(false) == some(step.mark.bytes)
 }
 
 proof fn word_reads_back(step: Step) {

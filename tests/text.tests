@@ -32,6 +32,10 @@ test "a mark that begins like an ending is escaped, but is read either way" {
   expect Schedule.parse("end turn > any > !end turn > send > end") == schedule
 }
 
+test "a mark that's typed by hand needn't escape what has only one meaning" {
+  expect Schedule.parse("!user's 支払い > end") == Schedule { steps: [fault("user's 支払い")] }
+}
+
 test "a schedule may be followed by a line ending" {
   expect Schedule.parse("!ticket > end\n") == Schedule { steps: [fault("ticket")] }
 }
