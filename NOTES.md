@@ -8,6 +8,17 @@
 - **What becomes of the search after nondeterminism?** The spec only says that it's reported. The
   search fails at once and gives no report, since neither its coverage nor its schedules could be
   trusted.
+- **Should a mark on a lent-out Faults panic?** A test that lends its Faults to a fake leaves
+  `Faults.disabled()` in its place. A mark on that is never tried, so the search can pass code that
+  a fault there would break. Only the README warns of it. A new `faults.lend()` could leave a
+  stand-in that panics.
+- **Should the explorer rerun a combination to check it?** The spec says that each runs exactly
+  once. So state that leaks between runs goes unseen if it only changes a verdict, or steps that no
+  later run repeats. It can hide a failure, or give one whose schedule doesn't replay. An option to
+  run each twice would catch much of that, at twice the cost.
+- **Should a search without `max_runs` bound its memory?** It queues every combination that it
+  finds, so one that `max_failures` stops after 10,001 runs can take 1.2 GB. A default `max_runs`
+  would bound that, but would leave large searches incomplete.
 
 ## Rules that must always hold
 1. If I'm told that the search is complete, every combination of faults that my test can reach
@@ -15,6 +26,7 @@
 2. No combination runs twice.
 3. No run gets more faults than I allowed.
 4. Every failing run is reported, with a schedule that replays it, even after being saved as text.
+   Text that has lost its end is refused, and never read as another schedule.
 5. A rerun that strays from its recorded path is reported as nondeterminism, and never as a verdict.
    A deterministic test is never accused.
 6. The search never goes over my budget, and says that it's incomplete exactly when something was

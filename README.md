@@ -42,7 +42,7 @@ demo/main.stet is a longer example, with a retry, a budget and a fix.
 | `replay(schedule, test)` | Runs the test once under a schedule, and returns its verdict. |
 | `"{schedule}"`, `Schedule.parse(text)` | Write a schedule as one line, and read it back. `!` marks a fault. |
 | `schedule.through_last_fault()` | The same faults, with any path allowed after the last. Use it to try a fix. |
-| `faults.schedule()` | The schedule of the run in progress. A panic or a hang ends the whole search, so log this at the top of a test to learn which run did it. |
+| `faults.schedule()` | The schedule of the run in progress. A panic or a hang ends the whole search, so print this at the top of a test to learn which run did it. |
 | `Faults.disabled()` | Never fails and records nothing, for running marked code in production. |
 
 ## Writing a test
@@ -52,9 +52,16 @@ demo/main.stet is a longer example, with a retry, a budget and a fix.
   compared, so put what matters in them, as in `"write block {n}"`. No combination runs twice, so a
   difference goes unseen if it's in a verdict alone, or past the steps that a later run repeats.
 - **A fake can hold the Faults,** as in tests/carrying.tests. A test that doesn't put it back panics.
+  Until then, every mark has to go through the fake. One on the `Faults.disabled()` that was left in
+  its place is never tried, and the search can still pass.
+- **Print schedules, and don't log them.** A log cuts text at 1,000 bytes, and what's left can't be
+  replayed. Use `Console.print`, and then `Stdout.flush()` if the run may hang.
 - **Cost.** With n operations and a limit of k, there are about n^k / k! runs. The explorer adds
-  some 15 ns to each visit, and keeps about 24 bytes for each run. Each failure keeps its whole
-  path, at about 70 bytes a step, so set `max_failures` on a large search.
+  some 15 ns to each visit.
+- **Set both budgets on a large search.** The explorer keeps about 24 bytes for each combination
+  that it has found, even if it never runs it, and only `max_runs` bounds those. With 10,000
+  operations and a limit of 2, that's 1.2 GB before the first run with two faults. Each failure
+  keeps its whole path, at about 70 bytes a step, and `max_failures` bounds those.
 
 ## What's proved
 `explore` and `replay` are proved for two stand-in tests, in proved.stet.
@@ -92,11 +99,12 @@ missing. `through_last_fault` keeps just the steps up to the last fault.
 - They're about calls that end. That a search finishes, and that the explorer doesn't panic, is only
   tested.
 - Nothing proves that your test is deterministic. That's checked at run time, and only as far as
-  "Writing a test" says. That it put its Faults back is checked at run time too.
+  "Writing a test" says. That it didn't leave a disabled Faults in place of its own is checked at
+  run time too. A test that swaps its Faults with another search's isn't caught.
 
 ## What's only tested
 - Reports and errors print the right thing, and `Schedule.parse` refuses text that a log has
-  shortened, or that's badly escaped.
+  shortened, that has a broken escape, or whose marks hold an unescaped `!`, `>` or line break.
 - `faults.schedule()` replays the run in progress, and `Faults.disabled()` never fails.
 
 The search is also compared with slow models on generated tests, including ones that change between
