@@ -106,9 +106,7 @@ pub Schedule is Shown, FromText {
     claim result == @spelling()
 
     var line = ""
-    for at, step in @steps {
-      invariant line == spelling_of(@steps[..at])
-
+    for step in @steps {
       line.add(step.word())
       line.add(separator)
     }

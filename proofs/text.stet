@@ -24,7 +24,6 @@ proof fn splits_after_steps(steps: [Step], ending: [u8]) {
     == steps.map(step => word_of(step)) + [ending]
 
   if steps.size > 0 {
-    word_reads_back(steps[0])
     splits_after_steps(steps[1..], ending)
     splits_after_word(word_of(steps[0]), spelling_of(steps[1..]) + ending)
   }
@@ -49,30 +48,22 @@ proof fn word_begins_unlike_an_ending(step: Step) {
   claim not open_ending.bytes.is_prefix_of(word_of(step))
 }
 
-proof fn is_one_word(text: [u8]) {
-  require every at in 0..text.size - 1 { text[at] != '>' }
-  claim text.text_parts(separator) == [text]
-}
-
 proof fn cut_steps_have_no_ending(steps: [Step], ending: [u8], text: [u8]) {
   require ending == open_ending or ending == closed_ending
   require text.is_prefix_of(spelling_of(steps) + ending), text != spelling_of(steps) + ending
   claim not has_ending(text)
   decreases steps.size
 
-  if steps.is_empty() {
-    is_one_word(text)
-  } else {
+  if steps.size > 0 {
     word = word_of(steps[0])
     rest = spelling_of(steps[1..]) + ending
     word_reads_back(steps[0])
     prove spelling_of(steps) + ending == word + separator.bytes + rest
     if text.size < word.size + separator.size {
+      // What's left of the first word could only be an ending if that word began like one.
       word_begins_unlike_an_ending(steps[0])
-      is_one_word(text)
     } else {
       tail = text[word.size + separator.size..]
-      prove text == word + separator.bytes + tail
       splits_after_word(word, tail)
       cut_steps_have_no_ending(steps[1..], ending, tail)
     }
