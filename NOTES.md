@@ -42,5 +42,6 @@
   refused. Characters outside printable ASCII, and those of the format or of string literals, are
   written as `%XX`. So is the first letter of a step that would begin with `end` or `any`.
 - Text is refused if a mark has an unescaped `!`, `>` or character below the space. Any other
-  character may be typed as it is.
+  character may be typed as it is. So an indent or a verdict that's copied in front of a first step
+  with no fault becomes part of its mark, and the replay strays at step 1.
 - `Nondeterminism.position` counts from 0, and its message counts steps from 1.
