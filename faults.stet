@@ -37,6 +37,12 @@ pub fn Faults.should_fail(edit self, mark: Str) -> Bool {
   is_fault
 }
 
+// Returns the Faults for a fake to hold, until take_back.
+pub fn Faults.lend(edit self) -> Faults { replace(edit self, Faults.disabled()) }
+
+// Takes the Faults back from the fake that holds it.
+pub fn Faults.take_back(edit self, edit lent: Faults) { swap(edit self, edit lent) }
+
 // A run's verdict, and the closed schedule that replays it.
 pub data Run<Verdict: Owned> { verdict: Verdict, schedule: Schedule }
 

@@ -25,9 +25,9 @@ fn save_with_one_retry() {
 }
 
 fn saved_blocks(edit faults: Faults) -> List<Int> {
-  var drive = FlakyDrive { faults: replace(edit faults, Faults.disabled()) }
+  var drive = FlakyDrive { faults: faults.lend() }
   with Drive = edit drive { save_with_one_retry() }
-  swap(edit faults, edit drive.faults)
+  faults.take_back(edit drive.faults)
   drive.blocks
 }
 
