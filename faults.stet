@@ -4,6 +4,9 @@ import ./schedule { Nondeterminism, Schedule, Step }
 // It's unique because the marks that were visited through a copy would never be explored.
 pub unique type Faults { plan: Frozen<Schedule>, path: List<Step> = [], is_enabled: Bool = true }
   claim @plan.answered(@path)
+  // A disabled Faults ignores marks, so a run's must never turn into one. Nor may the one that's in
+  // production ever start to fail or panic.
+  claim every method { @is_disabled() == (old self).is_disabled() }
 
 // For running marked code outside a test. It never fails, and records nothing.
 pub fn Faults.disabled() -> Faults {
@@ -17,6 +20,7 @@ pub fn Faults.schedule(self) -> Schedule { @plan }
 // What other modules' claims may read of a Faults.
 internal spec fn Faults.path_so_far(self) -> [Step] { @path }
 internal spec fn Faults.is_recording(self) -> Bool { @is_enabled }
+internal spec fn Faults.is_disabled(self) -> Bool { not @is_enabled }
 internal spec fn Faults.is_fresh(self) -> Bool { @is_enabled and @path.is_empty() }
 
 // Marks an operation that can fail, and says whether it has to fail this time. Each call counts

@@ -129,6 +129,48 @@ spec fn replays_as(schedule: Schedule, verdict: Int) -> Bool {
     and verdict == SteadyTest.verdict(schedule.steps)
 }
 
+// What a test and its fakes can do with their Faults. The test is side 0, and each loan adds a
+// side.
+pub type Move = mark(Size, Text) | lend(Size) | take_back(Size, Size)
+
+// Makes the moves, and returns every mark that any side visited, with the answer that it got.
+pub fn lend_in_any_way(edit faults: Faults, moves: [Move]) -> List<Step> {
+  // Unless a move panics, or the run will as it ends, no mark is missing from the run's path.
+  claim if (old faults).is_fresh() and faults.is_recording() { faults.path_so_far() == result }
+
+  var sides: List<Faults> = [replace(edit faults, Faults.disabled())], visited = List<Step>()
+  for move in moves {
+    invariant sides.size > 0
+    invariant if (old faults).is_fresh() { have_one_path(sides, visited) }
+
+    match move {
+      :mark(side, mark) if side < sides.size =>
+        visited.push(Step { mark, is_fault: sides[side].should_fail(mark) })
+      :lend(side) if side < sides.size => {
+        lent = sides[side].lend()
+        sides.push(lent)
+      }
+      :take_back(side, other) if max(side, other) < sides.size and side != other =>
+        sides.edit_two(side, other, (edit own, edit lent) => own.take_back(edit lent))
+      else => {}
+    }
+  }
+
+  swap(edit faults, edit sides[0])
+  visited
+}
+
+// No side would ignore a mark, at most one records, and that one has the whole path.
+spec fn have_one_path(sides: [Faults], path: [Step]) -> Bool {
+  every at in 0..sides.size {
+    not sides[at].is_disabled()
+      and if sides[at].is_recording() {
+        sides[at].path_so_far() == path
+          and every other in 0..sides.size { other == at or not sides[other].is_recording() }
+      }
+  }
+}
+
 // A failure that's saved as text is read back as the same schedule.
 pub fn reads_back(schedule: Schedule) -> Bool {
   claim result

@@ -1,8 +1,9 @@
 // While a fake holds the Faults, no mark on either side may be lost.
-import fault_explorer { Faults, Nondeterminism, Schedule, explore, replay }
+import fault_explorer { Faults, Nondeterminism, Schedule, Step, explore, replay }
 import runtime
 import sim
 import tasks
+import ./helpers { visit }
 
 type Drive { faults: Faults }
 type Outcome = saved | refused | lost
@@ -37,4 +38,77 @@ test "a mark that the test visits while its faults are lent out panics in the fi
 test "a mark that the test visits while its faults are lent out panics in a replay" {
   schedule = try Schedule.parse("write > any")
   expect panic_of(() => replay(schedule, commit_while_lent) == :saved).contains("lent out")
+}
+
+// Whoever holds the Faults makes each move.
+type Move = mark | lend_on | give_back_to(u8)
+type Moves = List<Move> where it.size <= 12
+
+// The Faults of some fakes that have passed it around, and the answers that their marks got.
+type Fakes { sides: List<Faults>, holder: Size = 0, answers: List<Bool> = [] }
+
+fn pass_around(edit faults: Faults, moves: [Move]) -> Fakes {
+  var fakes = Fakes { sides: [faults.lend()] }
+  for move in moves {
+    match move {
+      :mark => fakes.answers.push(fakes.sides[fakes.holder].should_fail("write"))
+      :lend_on => {
+        lent = fakes.sides[fakes.holder].lend()
+        fakes.holder = fakes.sides.size
+        fakes.sides.push(lent)
+      }
+      :give_back_to(choice) => {
+        side = choice % fakes.sides.size
+        if side == fakes.holder { continue }
+        fakes.sides.edit_two(side, fakes.holder, (edit own, edit lent) => own.take_back(edit lent))
+        fakes.holder = side
+      }
+    }
+  }
+
+  fakes
+}
+
+test "however the faults are passed around, the report is the same as with no fake" (moves: Moves) {
+  report = explore(
+    2,
+    (edit faults) => {
+      var fakes = pass_around(edit faults, moves)
+      faults.take_back(edit fakes.sides[fakes.holder])
+      fakes.answers
+    },
+    _ => true,
+  )
+
+  marks = List<Text>.filled(moves.count(move => move is :mark), "write")
+  expect report == explore(2, (edit faults) => visit(edit faults, marks), _ => true)
+}
+
+fn path_with_stray_mark(moves: [Move], choice: u8) -> List<Step> {
+  report = explore(
+    0,
+    (edit faults) => {
+      var fakes = pass_around(edit faults, moves)
+      side = choice % fakes.sides.size
+      is_fault = fakes.sides[side].should_fail("stray")
+      faults.take_back(edit fakes.sides[fakes.holder])
+      is_fault
+    },
+    _ => true,
+  )
+
+  report.failures[0].schedule.steps
+}
+
+test "however the faults are passed around, a mark on any side is on the path or panics" (
+  moves: Moves,
+  choice: u8,
+) {
+  sim.allow_panics(1)
+  path = tasks.isolated(() => path_with_stray_mark(moves, choice)) catch tasks.StopReport { .. } {
+    expect runtime.last_stop() is some(stop) and stop.message.contains("lent out")
+    return
+  }
+
+  expect path.last()?.mark == "stray"
 }
