@@ -8,10 +8,10 @@
 - **What becomes of the search after nondeterminism?** The spec only says that it's reported. The
   search fails at once and gives no report, since neither its coverage nor its schedules could be
   trusted.
-- **Should a mark on a lent-out Faults panic?** A test that lends its Faults to a fake leaves
-  `Faults.disabled()` in its place. A mark on that is never tried, so the search can pass code that
-  a fault there would break. Only the README warns of it. A new `faults.lend()` could leave a
-  stand-in that panics.
+- **Should an optimized build name the mark that was visited on a stand-in?** Stet only prints a
+  panic's values in a test or a development build. Elsewhere the message has `{mark}` in place of
+  the name, with the call stack. Logging the name first would show it, but then every program that
+  has a mark would have to grant this package `Log`, even in production. So it isn't logged.
 - **Should the explorer rerun a combination to check it?** The spec says that each runs exactly
   once. So state that leaks between runs goes unseen if it only changes a verdict, or steps that no
   later run repeats. It can hide a failure, or give one whose schedule doesn't replay. An option to
@@ -31,6 +31,8 @@
    A deterministic test is never accused.
 6. The search never goes over my budget, and says that it's incomplete exactly when something was
    left untried.
+7. If I only lend by `lend()`, no mark that my test visits on either side goes unexplored in
+   silence: it's on the run's path, or the run panics.
 
 ## Other rules
 - Among combinations with as many faults, the one whose faults come earliest runs first.
@@ -38,6 +40,9 @@
 - A budget of 0 runs nothing, and is incomplete. One that's just enough leaves the search complete.
 - A run that has strayed is left to finish, and gets a fault only where both the position and the
   name match its schedule.
+- `take_back` panics unless it's called on a stand-in, with the Faults that's lent out. So it does
+  for a second return, or a fake that has lent the Faults on or never had it. If both sides are
+  disabled, it does nothing.
 - A schedule's text finishes with `end`, or with `any` if any path may follow. Text with neither is
   refused. Characters outside printable ASCII, and those of the format or of string literals, are
   written as `%XX`. So is the first letter of a step that would begin with `end` or `any`.

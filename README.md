@@ -43,6 +43,7 @@ demo/main.stet is a longer example, with a retry, a budget and a fix.
 | `"{schedule}"`, `Schedule.parse(text)` | Write a schedule as one line, and read it back. `!` marks a fault. |
 | `schedule.through_last_fault()` | The same faults, with any path allowed after the last. Use it to try a fix. |
 | `faults.schedule()` | The schedule of the run in progress. A panic or a hang ends the whole search, so print this at the top of a test to learn which run did it. |
+| `faults.lend()`, `faults.take_back(edit lent)` | Hand the Faults to a fake, and get it back. |
 | `Faults.disabled()` | Never fails and records nothing, for running marked code in production. |
 
 ## Writing a test
@@ -51,9 +52,7 @@ demo/main.stet is a longer example, with a retry, a budget and a fix.
   marks than were recorded. It names the step, and what was expected and found there. Only names are
   compared, so put what matters in them, as in `"write block {n}"`. No combination runs twice, so a
   difference goes unseen if it's in a verdict alone, or past the steps that a later run repeats.
-- **A fake can hold the Faults,** as in tests/carrying.tests. A test that doesn't put it back panics.
-  Until then, every mark has to go through the fake. One on the `Faults.disabled()` that was left in
-  its place is never tried, and the search can still pass.
+- **Marks on a `Faults.disabled()` inside a test are never tried,** and the search can still pass.
 - **Print schedules, and don't log them.** A log cuts text at 1,000 bytes, and what's left can't be
   replayed. Use `Console.print`, and then `Stdout.flush()` if the run may hang.
 - **Cost.** With n operations and a limit of k, there are about n^k / k! runs. The explorer adds
@@ -63,8 +62,30 @@ demo/main.stet is a longer example, with a retry, a budget and a fix.
   operations and a limit of 2, that's 1.2 GB before the first run with two faults. Each failure
   keeps its whole path, at about 70 bytes a step, and `max_failures` bounds those.
 
+## Lending the Faults to a fake
+```stet
+type FakeDrive { faults: Faults }
+
+fn FakeDrive.write(edit self) -> Bool { not @faults.should_fail("write") }
+
+fn save(edit faults: Faults) -> Bool {
+  var drive = FakeDrive { faults: faults.lend() }
+  is_written = drive.write()
+  faults.take_back(edit drive.faults)
+  is_written and not faults.should_fail("commit")
+}
+```
+The fake's marks are on the run's one path, and it may lend the Faults on. `lend` leaves the test a
+stand-in, and `take_back` leaves the fake one. A stand-in has the run's `schedule()`, but it panics
+if you visit a mark on it, lend it, or end the test with it in place of your Faults. The panic names
+the mark under `stet test` and `stet run`. An optimized build hides a panic's values, and only gives
+the call stack.
+
+Lending a `Faults.disabled()` leaves both sides disabled, so none of this panics in production.
+tests/carrying.tests has a fake that provides a port.
+
 ## What's proved
-`explore` and `replay` are proved for two stand-in tests, in proved.stet.
+`explore` and `replay` are proved for two model tests, in proved.stet.
 
 **For any deterministic test,** whose marks and verdict depend only on the steps that it has taken:
 - A search never accuses it of nondeterminism.
@@ -90,12 +111,16 @@ demo/main.stet is a longer example, with a retry, a budget and a fix.
 - Even a search that ends that way, or in a panic, never starts a run past `max_runs`, or with a
   schedule of more faults than the limit.
 
+**Of lending:** in any order of `lend`, `take_back` and marks, among any number of fakes, every mark
+that any side visits is on the run's path, or the run panics. None of those calls disables a Faults,
+or enables a disabled one.
+
 **Of schedules:** each reads back from its text, and that text is refused if any of its end is
 missing. `through_last_fault` keeps just the steps up to the last fault.
 
 ## Where the proofs stop
-- The stand-ins return an Int, and only use their Faults to call `should_fail`. Other types of
-  verdict, and a test that lends its Faults to a fake, are only tested.
+- The model tests return an Int, and only use their Faults to call `should_fail`. Other types of
+  verdict, and a whole search of a test that lends its Faults, are only tested.
 - They're about calls that end. That a search finishes, and that the explorer doesn't panic, is only
   tested.
 - Nothing proves that your test is deterministic. That's checked at run time, and only as far as
@@ -106,6 +131,7 @@ missing. `through_last_fault` keeps just the steps up to the last fault.
 - Reports and errors print the right thing, and `Schedule.parse` refuses text that a log has
   shortened, that has a broken escape, or whose marks hold an unescaped `!`, `>` or line break.
 - `faults.schedule()` replays the run in progress, and `Faults.disabled()` never fails.
+- Each misuse of a loan panics with its own message, and a proper loan or a disabled one doesn't.
 
 The search is also compared with slow models on generated tests, including ones that change between
 runs, and test/large.stet runs large searches. The times and sizes above were measured by hand.

@@ -1,8 +1,11 @@
 // The value that a test carries along, and one run of a test under a schedule.
 import ./schedule { Nondeterminism, Schedule, Step }
 
+// A run has one Faults that records. Lending it leaves a stand-in, which refuses marks.
+type Role = recording | stand_in | disabled
+
 // It's unique because the marks that were visited through a copy would never be explored.
-pub unique type Faults { plan: Frozen<Schedule>, path: List<Step> = [], is_enabled: Bool = true }
+pub unique type Faults { plan: Frozen<Schedule>, path: List<Step> = [], role: Role = :recording }
   claim @plan.answered(@path)
   // A disabled Faults ignores marks, so a run's must never turn into one. Nor may the one that's in
   // production ever start to fail or panic.
@@ -10,7 +13,7 @@ pub unique type Faults { plan: Frozen<Schedule>, path: List<Step> = [], is_enabl
 
 // For running marked code outside a test. It never fails, and records nothing.
 pub fn Faults.disabled() -> Faults {
-  Faults { plan: Frozen.of(Schedule { steps: [], is_open: true }), is_enabled: false }
+  Faults { plan: Frozen.of(Schedule { steps: [], is_open: true }), role: :disabled }
 }
 
 // The schedule that this run is following. A test that may panic or hang can log it first, since
@@ -19,9 +22,9 @@ pub fn Faults.schedule(self) -> Schedule { @plan }
 
 // What other modules' claims may read of a Faults.
 internal spec fn Faults.path_so_far(self) -> [Step] { @path }
-internal spec fn Faults.is_recording(self) -> Bool { @is_enabled }
-internal spec fn Faults.is_disabled(self) -> Bool { not @is_enabled }
-internal spec fn Faults.is_fresh(self) -> Bool { @is_enabled and @path.is_empty() }
+internal spec fn Faults.is_recording(self) -> Bool { @role is :recording }
+internal spec fn Faults.is_disabled(self) -> Bool { @role is :disabled }
+internal spec fn Faults.is_fresh(self) -> Bool { @is_recording() and @path.is_empty() }
 
 // Marks an operation that can fail, and says whether it has to fail this time. Each call counts
 // separately, even with the same name.
@@ -29,11 +32,19 @@ pub fn Faults.should_fail(edit self, mark: Str) -> Bool {
   spec at = old @path.size
 
   // An operation fails exactly when the schedule says so, and the record has the answer it got.
-  claim result == (@is_enabled and @plan.steps.get(at) == Step { mark, is_fault: true })
-  claim @path == if @is_enabled { old @path + [Step { mark, is_fault: result }] } else { old @path }
-  claim @plan == old @plan and @is_enabled == old @is_enabled
+  claim result == (@is_recording() and @plan.steps.get(at) == Step { mark, is_fault: true })
+  claim @path
+    == if @is_recording() { old @path + [Step { mark, is_fault: result }] } else { old @path }
+  claim @plan == old @plan and @role == old @role
 
-  if not @is_enabled { return false }
+  // A mark is never ignored, unless the Faults is disabled.
+  claim @is_recording() or @is_disabled()
+
+  match @role {
+    :recording => {}
+    :stand_in => panic("the mark '{mark}' was visited on a stand-in, whose Faults is lent out")
+    :disabled => return false
+  }
 
   // The names are compared so that a run that has strayed doesn't fail some other operation.
   is_fault = @plan.steps.get(@path.size) is some(step) and step.is_fault and step.mark == mark
@@ -41,11 +52,24 @@ pub fn Faults.should_fail(edit self, mark: Str) -> Bool {
   is_fault
 }
 
-// Returns the Faults for a fake to hold, until take_back.
-pub fn Faults.lend(edit self) -> Faults { replace(edit self, Faults.disabled()) }
+// Returns the Faults for a fake to hold, and leaves a stand-in until take_back. A mark on the
+// stand-in panics, and so does lending it. Lending a disabled Faults leaves both sides disabled.
+pub fn Faults.lend(edit self) -> Faults {
+  match @role {
+    :recording => replace(edit self, Faults { plan: @plan, role: :stand_in })
+    :stand_in => panic("a stand-in can't be lent, since its Faults is already lent out")
+    :disabled => Faults.disabled()
+  }
+}
 
-// Takes the Faults back from the fake that holds it.
-pub fn Faults.take_back(edit self, edit lent: Faults) { swap(edit self, edit lent) }
+// Takes the Faults back from the fake that holds it, and leaves that fake the stand-in.
+pub fn Faults.take_back(edit self, edit lent: Faults) {
+  match (@role, lent.role) {
+    (:stand_in, :recording) => swap(edit self, edit lent)
+    (:disabled, :disabled) => {}
+    else => panic("only a stand-in can take a Faults back, and only from whoever holds it now")
+  }
+}
 
 // A run's verdict, and the closed schedule that replays it.
 pub data Run<Verdict: Owned> { verdict: Verdict, schedule: Schedule }
@@ -98,12 +122,12 @@ pub spec fn came_from_test<Verdict: Owned>(run: Run<Verdict>) -> Bool {
 
 // Returns the path of a run that has ended.
 internal fn Faults.finish(take self) -> List<Step> {
-  claim result == old @path
+  claim result == old @path and (old self).is_recording()
 
   // Otherwise the run would seem to have no marks, and the search would pass without trying any.
-  if not @is_enabled {
-    panic("the test moved its Faults away, and didn't put it back")
+  match @role {
+    :recording => take @path
+    :stand_in => panic("the test ended while its Faults was lent out, and didn't take it back")
+    :disabled => panic("the test moved its Faults away, and didn't put it back")
   }
-
-  take @path
 }

@@ -40,6 +40,86 @@ test "a mark that the test visits while its faults are lent out panics in a repl
   expect panic_of(() => replay(schedule, commit_while_lent) == :saved).contains("lent out")
 }
 
+fn Drive.write(edit self) -> Bool { @faults.should_fail("write") }
+
+fn Drive.write_through_inner(edit self) -> Bool {
+  var inner = Drive { faults: @faults.lend() }
+  is_refused = inner.write()
+  @faults.take_back(edit inner.faults)
+  is_refused
+}
+
+fn save(edit faults: Faults, is_nested: Bool) -> Outcome {
+  var drive = Drive { faults: faults.lend() }
+  is_refused = if is_nested { drive.write_through_inner() } else { drive.write() }
+  faults.take_back(edit drive.faults)
+  if is_refused { :refused } else { commit(edit faults) }
+}
+
+test "marks on both sides of a loan share one path, even if the fake lends it on" {
+  is_nested = each(false, true)
+  report = explore(1, (edit faults) => save(edit faults, is_nested), outcome => outcome == :lost)
+  expect "{report}" == "3 runs, 1 failed, complete\n  lost: write > !commit > end"
+
+  schedule = try Schedule.parse("write > !commit > end")
+  expect replay(schedule, (edit faults) => save(edit faults, is_nested)) == :lost
+}
+
+test "a stand-in has the schedule of the run in progress" {
+  var in_test = List<Text>(), in_drive = List<Text>()
+  _ = explore(
+    1,
+    (edit faults) => {
+      var drive = Drive { faults: faults.lend() }
+      in_test.push("{faults.schedule()}")
+      is_refused = drive.write()
+      faults.take_back(edit drive.faults)
+      in_drive.push("{drive.faults.schedule()}")
+      is_refused or commit(edit faults) == :lost
+    },
+    _ => false,
+  )
+
+  expect in_test == ["any", "!write > any", "write > !commit > any"] and in_drive == in_test
+}
+
+table Misuse      | message: Str {
+  never_take_back | "the test ended while its Faults was lent out, and didn't take it back"
+  lend_twice      | "a stand-in can't be lent, since its Faults is already lent out"
+  mark_late       | "the mark '\{mark}' was visited on a stand-in, whose Faults is lent out"
+  take_back_twice | "only a stand-in can take a Faults back, and only from whoever holds it now"
+  ask_wrong_fake  | "only a stand-in can take a Faults back, and only from whoever holds it now"
+}
+
+fn Misuse.run(self, edit faults: Faults) -> Outcome {
+  var drive = Drive { faults: faults.lend() }, other = Drive { faults: Faults.disabled() }
+  match self {
+    :never_take_back => return :saved
+    :lend_twice => other.faults = faults.lend()
+    :mark_late => {
+      faults.take_back(edit drive.faults)
+      return if drive.faults.should_fail("late") { :lost } else { :saved }
+    }
+    :take_back_twice => faults.take_back(edit drive.faults)
+    :ask_wrong_fake => faults.take_back(edit other.faults)
+  }
+
+  faults.take_back(edit drive.faults)
+  :saved
+}
+
+test "each misuse of a loan panics in a search, and says what went wrong" {
+  misuse = each(Misuse.all)
+  expect panic_of(() => explore(1, (edit faults) => misuse.run(edit faults), _ => false).passed())
+    == misuse.message
+}
+
+test "with disabled faults, none of that code panics or fails" {
+  var faults = Faults.disabled()
+  expect commit_while_lent(edit faults) == :saved
+  for misuse in Misuse.all { expect misuse.run(edit faults) == :saved }
+}
+
 // Whoever holds the Faults makes each move.
 type Move = mark | lend_on | give_back_to(u8)
 type Moves = List<Move> where it.size <= 12
