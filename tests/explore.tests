@@ -67,6 +67,12 @@ test "a mark that only recovery reaches is failed too" {
   expect replay(failure.schedule, book) == :money_lost
 }
 
+test "a schedule that was pasted with its indent replays" {
+  schedule = try Schedule.parse(each("  ", "\t", "\n    ") + "charge > !ticket > !refund > end")
+  expect replay(schedule, book) == :money_lost
+  expect replay(try Schedule.parse("  !charge > end"), book) == :declined
+}
+
 test "a run that fails is still explored further" {
   report = explore(2, book, _ => true)
   expect report.failures.map(run => run.verdict) == [:booked, :declined, :refunded, :money_lost]
