@@ -147,17 +147,27 @@ spec fn word_of(step: Step) -> [u8] {
   mark
 }
 
-// Reads what a schedule prints, or returns none if the text isn't a schedule.
+// Whether the text's first bytes are all spaces, tabs and line breaks.
+spec fn is_indented_by(text: [u8], indent: Int) -> Bool {
+  0 <= indent <= text.size and every at in 0..indent { text[at] is ' ' | '\t' | '\n' | '\r' }
+}
+
+// Reads what a schedule prints, however it's indented, or returns none if the text isn't a
+// schedule.
 pub fn Schedule.parse(text: Str) -> Schedule? {
-  claim every schedule: Schedule {
-    if text == schedule.spelling() { result == schedule }
+  claim every schedule: Schedule, indent: Int {
+    if is_indented_by(text, indent) and text.bytes[indent..] == schedule.spelling() {
+      result == schedule
+    }
   } by {
     splits_into_words(schedule)
   }
 
   // Text that has lost its end is never read as some other schedule.
-  claim every schedule: Schedule {
-    if text.bytes.is_prefix_of(schedule.spelling()) and text != schedule.spelling() {
+  claim every schedule: Schedule, indent: Int {
+    if is_indented_by(text, indent)
+        and text.bytes[indent..].is_prefix_of(schedule.spelling())
+        and text.bytes[indent..] != schedule.spelling() {
       result is none
     }
   } by {

@@ -71,6 +71,21 @@ test "text is only read as a schedule that has all of its steps and faults" (pie
   }
 }
 
+fn indent_of(pieces: [Piece]) -> Text {
+  pieces.map(piece => piece.text).filter(text => text.is_blank()).join("")
+}
+
+test "any text means the same however it's indented" (indent: List<Piece>, pieces: List<Piece>) {
+  text = pieces.map(piece => piece.text).join("") + each("end", " > end", " > any", "")
+  expect Schedule.parse(indent_of(indent) + text) == Schedule.parse(text)
+}
+
+test "an indented schedule reads back, unless it's cut" (indent: List<Piece>, schedule: Schedule) {
+  text = "{indent_of(indent)}{schedule}"
+  expect Schedule.parse(text) == schedule
+  for size in 0..text.size { expect Schedule.parse(text[..size]) is none }
+}
+
 test "text that's cut inside a mark that begins like an ending isn't a schedule" {
   mark = each("end transaction", "any replica")
   text = "{Schedule { steps: [pass("begin"), pass(mark), fault("sync")] }}"
