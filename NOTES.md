@@ -33,6 +33,8 @@
    left untried.
 7. If I only lend by `lend()`, no mark that my test visits on either side goes unexplored in
    silence: it's on the run's path, or the run panics.
+8. A schedule's text means the same however it's indented, and is still refused if it has lost its
+   end.
 
 ## Other rules
 - Among combinations with as many faults, the one whose faults come earliest runs first.
@@ -46,7 +48,8 @@
 - A schedule's text finishes with `end`, or with `any` if any path may follow. Text with neither is
   refused. Characters outside printable ASCII, and those of the format or of string literals, are
   written as `%XX`. So is the first letter of a step that would begin with `end` or `any`.
+- A first step with no fault is written `%empty` if its mark is empty, and a space that begins its
+  mark is written `%20`. `%empty` is refused anywhere else.
 - Text is refused if a mark has an unescaped `!`, `>` or character below the space. Any other
-  character may be typed as it is. So an indent or a verdict that's copied in front of a first step
-  with no fault becomes part of its mark, and the replay strays at step 1.
+  character may be typed as it is.
 - `Nondeterminism.position` counts from 0, and its message counts steps from 1.

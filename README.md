@@ -40,7 +40,7 @@ demo/main.stet is a longer example, with a retry, a budget and a fix.
 | `report.failures` | Each failing run's `verdict` and `schedule`, simplest first. |
 | `report.coverage` | `:complete`, or `:incomplete(n)` if a budget left something untried. Every combination of fewer than `n` faults has then run. |
 | `replay(schedule, test)` | Runs the test once under a schedule, and returns its verdict. |
-| `"{schedule}"`, `Schedule.parse(text)` | Write a schedule as one line, and read it back. `!` marks a fault. |
+| `"{schedule}"`, `Schedule.parse(text)` | Write a schedule as one line, and read it back. `!` marks a fault. Spaces, tabs and line breaks around the line are ignored. |
 | `schedule.through_last_fault()` | The same faults, with any path allowed after the last. Use it to try a fix. |
 | `faults.schedule()` | The schedule of the run in progress. A panic or a hang ends the whole search, so print this at the top of a test to learn which run did it. |
 | `faults.lend()`, `faults.take_back(edit lent)` | Hand the Faults to a fake, and get it back. |
@@ -55,6 +55,9 @@ demo/main.stet is a longer example, with a retry, a budget and a fix.
 - **Marks on a `Faults.disabled()` inside a test are never tried,** and the search can still pass.
 - **Print schedules, and don't log them.** A log cuts text at 1,000 bytes, and what's left can't be
   replayed. Use `Console.print`, and then `Stdout.flush()` if the run may hang.
+- **Copy a schedule without its verdict.** A `money_lost: ` in front can't be told from part of the
+  first mark, so the replay reports nondeterminism at step 1. If that step is a fault, the text is
+  refused.
 - **Cost.** With n operations and a limit of k, there are about n^k / k! runs. The explorer adds
   some 15 ns to each visit.
 - **Set both budgets on a large search.** The explorer keeps about 24 bytes for each combination
@@ -115,8 +118,8 @@ tests/carrying.tests has a fake that provides a port.
 that any side visits is on the run's path, or the run panics. None of those calls disables a Faults,
 or enables a disabled one.
 
-**Of schedules:** each reads back from its text, and that text is refused if any of its end is
-missing. `through_last_fault` keeps just the steps up to the last fault.
+**Of schedules:** each reads back from its text, however that's indented, and the text is refused
+if any of its end is missing. `through_last_fault` keeps just the steps up to the last fault.
 
 ## Where the proofs stop
 - The model tests return an Int, and only use their Faults to call `should_fail`. Other types of
@@ -130,6 +133,7 @@ missing. `through_last_fault` keeps just the steps up to the last fault.
 ## What's only tested
 - Reports and errors print the right thing, and `Schedule.parse` refuses text that a log has
   shortened, that has a broken escape, or whose marks hold an unescaped `!`, `>` or line break.
+- Text that was typed by hand means the same however it's indented.
 - `faults.schedule()` replays the run in progress, and `Faults.disabled()` never fails.
 - Each misuse of a loan panics with its own message, and a proper loan or a disabled one doesn't.
 

@@ -101,13 +101,16 @@ const separator = " > "
 const closed_ending = "end"
 const open_ending = "any"
 
+// How an empty first mark is written. It's a broken escape, so it can't be any other mark.
+const empty_first_word = "%empty"
+
 pub Schedule is Shown, FromText {
   fn text(self) -> Text {
     claim result == @spelling()
 
     var line = ""
-    for step in @steps {
-      line.add(step.word())
+    for at, step in @steps {
+      line.add(if at == 0 { step.first_word() } else { step.word() })
       line.add(separator)
     }
 
@@ -131,8 +134,22 @@ fn Step.word(self) -> Text {
   mark
 }
 
+// A line can't begin with a space, which would be read as an indent.
+fn Step.first_word(self) -> Text {
+  claim result == first_word_of(self)
+
+  word = @word()
+  if word.is_empty() { return empty_first_word }
+  if word.starts_with(" ") { "%20" + word[1..] } else { word }
+}
+
 pub spec fn Schedule.spelling(self) -> [u8] {
-  spelling_of(@steps) + if @is_open { open_ending.bytes } else { closed_ending.bytes }
+  line_of(@steps) + if @is_open { open_ending.bytes } else { closed_ending.bytes }
+}
+
+spec fn line_of(steps: [Step]) -> [u8] {
+  first = steps.first() else return []
+  first_word_of(first) + separator.bytes + spelling_of(steps[1..])
 }
 
 spec fn spelling_of(steps: [Step]) -> [u8] {
@@ -145,6 +162,12 @@ spec fn word_of(step: Step) -> [u8] {
   if "end".bytes.is_prefix_of(mark) { return "%65".bytes + mark[1..] }
   if "any".bytes.is_prefix_of(mark) { return "%61".bytes + mark[1..] }
   mark
+}
+
+spec fn first_word_of(step: Step) -> [u8] {
+  word = word_of(step)
+  if word.is_empty() { return empty_first_word.bytes }
+  if word[0] == ' ' { "%20".bytes + word[1..] } else { word }
 }
 
 // Whether the text's first bytes are all spaces, tabs and line breaks.
@@ -160,6 +183,7 @@ pub fn Schedule.parse(text: Str) -> Schedule? {
       result == schedule
     }
   } by {
+    begins_without_a_space(schedule)
     splits_into_words(schedule)
   }
 
@@ -171,12 +195,14 @@ pub fn Schedule.parse(text: Str) -> Schedule? {
       result is none
     }
   } by {
-    cut_text_has_no_ending(schedule, text.trim_end().bytes)
+    begins_without_a_space(schedule)
+    cut_text_has_no_ending(schedule, text.trim().bytes)
   }
 
-  var words = text.trim_end().split_text(separator), steps = List<Step>()
+  var words = text.trim().split_text(separator), steps = List<Step>()
   ending = try words.pop()
   if ending != closed_ending and ending != open_ending { return none }
+  if words.first() == empty_first_word { words[0] = "" }
   for at, word in words {
     invariant steps.size == at and every done, step in steps { reads_as(words[done], step) }
 
@@ -189,8 +215,9 @@ pub fn Schedule.parse(text: Str) -> Schedule? {
   Schedule { steps, is_open: ending == open_ending }
 }
 
-// A mark only has one of these unescaped if the text was indented, wrapped or joined to another
-// line. Reading it would lose a step or a fault, and a replay would then blame the test.
+// A mark only has one of these unescaped if the text was wrapped, joined to another line or
+// copied with its verdict. Reading it would lose a step or a fault, and a replay would then blame
+// the test.
 const signs_of_damage = ascii_set_where(c => c < ' ' or c == '!' or c == '>')
 
 // Besides the format's own characters, this leaves out those that would stop a schedule from being

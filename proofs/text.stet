@@ -13,6 +13,20 @@ proof fn word_reads_back(step: Step) {
   claim reads_as(word_of(step), step) and not word_of(step).has('>')
 }
 
+proof fn first_word_reads_back(step: Step) {
+  spec word = first_word_of(step)
+  claim reads_as(if word == empty_first_word { [] } else { word }, step) and not word.has('>')
+  claim word.size > 0 and word[0] > ' '
+
+  word_reads_back(step)
+}
+
+proof fn begins_without_a_space(schedule: Schedule) {
+  claim schedule.spelling().size > 0 and schedule.spelling()[0] > ' '
+
+  if schedule.steps.size > 0 { first_word_reads_back(schedule.steps[0]) }
+}
+
 proof fn splits_after_word(word: [u8], rest: [u8]) {
   require not word.has('>'), rest.is_empty() or rest[0] < 128
   claim (word + separator.bytes + rest).text_parts(separator) == [word] + rest.text_parts(separator)
@@ -29,14 +43,26 @@ proof fn splits_after_steps(steps: [Step], ending: [u8]) {
   }
 }
 
+spec fn words_of(steps: [Step]) -> [List<u8>] {
+  first = steps.first() else return []
+  [first_word_of(first)] + steps[1..].map(step => word_of(step))
+}
+
 proof fn splits_into_words(schedule: Schedule) {
   spec ending = if schedule.is_open { open_ending.bytes } else { closed_ending.bytes }
-  claim schedule.spelling().text_parts(separator)
-    == schedule.steps.map(step => word_of(step)) + [ending]
+  claim schedule.spelling().text_parts(separator) == words_of(schedule.steps) + [ending]
   claim schedule.spelling().last() == ending.last()
   claim every step in schedule.steps { reads_as(word_of(step), step) }
+  claim if schedule.steps.size > 0 {
+    word = first_word_of(schedule.steps[0])
+    reads_as(if word == empty_first_word { [] } else { word }, schedule.steps[0])
+  }
 
-  splits_after_steps(schedule.steps, ending)
+  if schedule.steps.size > 0 {
+    first_word_reads_back(schedule.steps[0])
+    splits_after_steps(schedule.steps[1..], ending)
+    splits_after_word(first_word_of(schedule.steps[0]), spelling_of(schedule.steps[1..]) + ending)
+  }
 }
 
 spec fn has_ending(text: [u8]) -> Bool {
@@ -77,6 +103,18 @@ proof fn cut_text_has_no_ending(schedule: Schedule, text: [u8]) {
   }
 
   if text.is_prefix_of(schedule.spelling()) and text != schedule.spelling() {
-    cut_steps_have_no_ending(schedule.steps, ending, text)
+    if schedule.steps.size > 0 {
+      word = first_word_of(schedule.steps[0])
+      rest = spelling_of(schedule.steps[1..]) + ending
+      first_word_reads_back(schedule.steps[0])
+      prove schedule.spelling() == word + separator.bytes + rest
+      if text.size < word.size + separator.size {
+        word_begins_unlike_an_ending(schedule.steps[0])
+      } else {
+        tail = text[word.size + separator.size..]
+        splits_after_word(word, tail)
+        cut_steps_have_no_ending(schedule.steps[1..], ending, tail)
+      }
+    }
   }
 }

@@ -44,8 +44,38 @@ test "text that's cut short or badly escaped isn't a schedule" {
   expect Schedule.parse(each("", "charge > !ticket", "charge > ", "%f > end", "%ff > end")) is none
 }
 
-test "text that was indented, wrapped or run together in being copied isn't a schedule" {
-  expect Schedule.parse("  !charge > end") is none
+test "an indent is no part of a schedule" {
+  expect Schedule.parse("  end") == Schedule { steps: [] }
+  expect Schedule.parse("  !charge > end") == Schedule { steps: [fault("charge")] }
+  expect Schedule.parse(each("  charge > !ticket", "  ")) is none
+}
+
+test "a first mark that's empty or begins with a space is written so that an indent can't hide it" {
+  (mark, word) = each(("", "%empty"), (" ", "%20"), (" a", "%20a"), (" end", "%20end"))
+  schedule = Schedule { steps: [pass(mark), fault("b")] }
+  expect "{schedule}" == "{word} > !b > end"
+
+  text = "{each("", "  ")}{schedule}"
+  expect Schedule.parse(text) == schedule
+  for size in 0..text.size { expect Schedule.parse(text[..size]) is none }
+}
+
+test "such a mark is written as it is if it's a fault or a later step" {
+  expect "{Schedule { steps: [fault(" a"), pass(""), pass(" a")] }}" == "! a >  >  a > end"
+  expect "{Schedule { steps: [fault("")] }}" == "! > end"
+  expect Schedule.parse(each("a > %empty > end", "!%empty > end")) is none
+  expect Schedule.parse("%25empty > end") == Schedule { steps: [pass("%empty")] }
+}
+
+test "a verdict that's copied in front of a schedule joins its first mark, unless that's a fault" {
+  expect Schedule.parse("  money_lost: charge > end")
+    == Schedule { steps: [pass("money_lost: charge")] }
+  expect Schedule.parse("  money_lost: !charge > end") is none
+}
+
+test "text that was quoted, wrapped or run together in being copied isn't a schedule" {
+  expect Schedule.parse(each("> charge > end", "  > charge > end")) is none
+  expect Schedule.parse("charge > !ticket >\n  !refund > end") is none
   expect Schedule.parse("charge >\n!ticket > end") is none
   expect Schedule.parse("hold\nseat > end") is none
   expect Schedule.parse("!charge > end\ncharge > !ticket > end") is none
@@ -67,7 +97,8 @@ test "text is only read as a schedule that has all of its steps and faults" (pie
   if Schedule.parse(text) is some(schedule) {
     expect schedule.steps.size == text.count(">")
     expect schedule.fault_count() == text.count("!")
-    expect not text.has('\n') and not text.has('\r') and not text.has('\t')
+    line = text.trim_start()
+    expect not line.has('\n') and not line.has('\r') and not line.has('\t')
   }
 }
 
