@@ -1,24 +1,10 @@
 # Notes
 
 ## Open questions
-- **Should a replay check the path after its last fault?** The spec says that a rerun that strays
-  from its recorded path is nondeterminism. So a failure's schedule covers its whole run, and a
-  replay checks all of it. Mended recovery code takes another path on purpose, so
-  `through_last_fault` gives a schedule that stops checking there.
-- **What becomes of the search after nondeterminism?** The spec only says that it's reported. The
-  search fails at once and gives no report, since neither its coverage nor its schedules could be
-  trusted.
 - **Should an optimized build name the mark that was visited on a stand-in?** Stet only prints a
   panic's values in a test or a development build. Elsewhere the message has `{mark}` in place of
   the name, with the call stack. Logging the name first would show it, but then every program that
   has a mark would have to grant this package `Log`, even in production. So it isn't logged.
-- **Should the explorer rerun a combination to check it?** The spec says that each runs exactly
-  once. So state that leaks between runs goes unseen if it only changes a verdict, or steps that no
-  later run repeats. It can hide a failure, or give one whose schedule doesn't replay. An option to
-  run each twice would catch much of that, at twice the cost.
-- **Should a search without `max_runs` bound its memory?** It queues every combination that it
-  finds, so one that `max_failures` stops after 10,001 runs can take 1.2 GB. A default `max_runs`
-  would bound that, but would leave large searches incomplete.
 
 ## Rules that must always hold
 1. If I'm told that the search is complete, every combination of faults that my test can reach
@@ -37,6 +23,10 @@
    end.
 
 ## Other rules
+- A replay checks its whole path, unless `through_last_fault` relaxes it.
+- Nondeterminism ends the search at once, with no report.
+- No combination is rerun to check it.
+- There's no default budget.
 - Among combinations with as many faults, the one whose faults come earliest runs first.
 - A run that fails is still explored further, so one bug may be reported by many schedules.
 - A budget of 0 runs nothing, and is incomplete. One that's just enough leaves the search complete.
