@@ -140,7 +140,6 @@ pub fn lend_in_any_way(edit faults: Faults, moves: [Move]) -> List<Step> {
 
   var sides: List<Faults> = [replace(edit faults, Faults.disabled())], visited = List<Step>()
   for move in moves {
-    invariant sides.size > 0
     invariant if (old faults).is_fresh() { have_one_path(sides, visited) }
 
     match move {

@@ -23,8 +23,6 @@ proof fn first_word_reads_back(step: Step) {
 
 proof fn begins_without_a_space(schedule: Schedule) {
   claim schedule.spelling().size > 0 and schedule.spelling()[0] > ' '
-
-  if schedule.steps.size > 0 { first_word_reads_back(schedule.steps[0]) }
 }
 
 proof fn splits_after_word(word: [u8], rest: [u8]) {
@@ -109,6 +107,7 @@ proof fn cut_text_has_no_ending(schedule: Schedule, text: [u8]) {
       first_word_reads_back(schedule.steps[0])
       prove schedule.spelling() == word + separator.bytes + rest
       if text.size < word.size + separator.size {
+        // Nor does the line's first word begin like an ending, with or without its escape.
         word_begins_unlike_an_ending(schedule.steps[0])
       } else {
         tail = text[word.size + separator.size..]
