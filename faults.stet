@@ -55,6 +55,8 @@ pub fn Faults.should_fail(edit self, mark: Str) -> Bool {
 // Returns the Faults for a fake to hold, and leaves a stand-in until take_back. A mark on the
 // stand-in panics, and so does lending it. Lending a disabled Faults leaves both sides disabled.
 pub fn Faults.lend(edit self) -> Faults {
+  claim result.is_disabled() == @is_disabled()
+
   match @role {
     :recording => replace(edit self, Faults { plan: @plan, role: :stand_in })
     :stand_in => panic("a stand-in can't be lent, since its Faults is already lent out")
@@ -64,6 +66,8 @@ pub fn Faults.lend(edit self) -> Faults {
 
 // Takes the Faults back from the fake that holds it, and leaves that fake the stand-in.
 pub fn Faults.take_back(edit self, edit lent: Faults) {
+  claim lent.is_disabled() == (old lent).is_disabled()
+
   match (@role, lent.role) {
     (:stand_in, :recording) => swap(edit self, edit lent)
     (:disabled, :disabled) => {}
