@@ -1,18 +1,16 @@
 # Notes
 
 ## Open questions
-- **Should an optimized build name the mark that was visited on a stand-in?** Stet only prints a
-  panic's values in a test or a development build. Elsewhere the message has `{mark}` in place of
-  the name, with the call stack. Logging the name first would show it, but then every program that
-  has a mark would have to grant this package `Log`, even in production. So it isn't logged.
+None.
 
 ## Rules that must always hold
 1. If I'm told that the search is complete, every combination of faults that my test can reach
    within the limit has run, including faults in recovery code and at each visit to a mark.
 2. No combination runs twice.
 3. No run gets more faults than I allowed.
-4. Every failing run is reported, with a schedule that replays it, even after being saved as text.
-   Text that has lost its end is refused, and never read as another schedule.
+4. `explore` reports every failing run, and `gather` each finding's example, with a schedule that
+   replays it, even after being saved as text. Text that has lost its end is refused, and never read
+   as another schedule.
 5. A rerun that strays from its recorded path is reported as nondeterminism, and never as a verdict.
    A deterministic test is never accused.
 6. The search never goes over my budget, and says that it's incomplete exactly when something was
@@ -21,6 +19,10 @@
    silence: it's on the run's path, or the run panics.
 8. A schedule's text means the same however it's indented, and is still refused if it has lost its
    end.
+9. `gather` counts every failing run in exactly one finding, which has its symptom and whose causes
+   appear in order among its own. No other run is counted.
+10. No finding's causes appear in order among those of another with the same symptom.
+11. Each finding's example replays with that symptom, and no run in the finding has fewer faults.
 
 ## Other rules
 - A replay checks its whole path, unless `through_last_fault` relaxes it.
@@ -42,4 +44,14 @@
   mark is written `%20`. `%empty` is refused anywhere else.
 - Text is refused if a mark has an unescaped `!`, `>` or character below the space. Any other
   character may be typed as it is.
+- A mark that's visited on a stand-in isn't logged, so an optimized build's panic doesn't name it.
 - `Nondeterminism.position` counts from 0, and its message counts steps from 1.
+- `gather` makes the same runs as `explore`, in the same order.
+- A run that fits several findings joins the oldest.
+- The budget of findings stops the search right after the run that starts the last one allowed, so
+  the counts leave out later runs that would have joined.
+- `operation_of` is only asked about the faults of failing runs.
+- A printed finding takes exactly two lines. In the first, a character below the space is written
+  `%XX`, in the symptom or a cause, and all others as they are, even `%`. The second is the
+  example's schedule alone.
+- `gather`'s report writes its counts of runs and findings without commas, as in "11481 runs".
