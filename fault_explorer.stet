@@ -4,6 +4,7 @@
 pub module
 
 import ./faults as runner
+import ./findings as gathering { Findings, Trouble }
 import ./rules
 import ./schedule as schedules
 import ./search { Search, keeps_the_rules, next_plan_is_untried }
@@ -13,6 +14,7 @@ pub type Step = schedules.Step
 pub type Schedule = schedules.Schedule
 pub type Nondeterminism = schedules.Nondeterminism
 pub type Run<Verdict: Owned> = runner.Run<Verdict>
+pub type Finding<Verdict: Owned> = gathering.Finding<Verdict>
 
 // An incomplete search holds the number of faults in the simplest combination that it left untried.
 // Every combination with fewer has run.
@@ -120,13 +122,11 @@ pub fn explore<Verdict: Owned>(
 
   proof keeps_the_rules(search)
   proof if not search.is_complete() { next_plan_is_untried(search) }
-  coverage: Coverage = if search.is_complete() {
-    :complete
-  } else {
-    :incomplete(search.next_plan().fault_count())
-  }
+  Report { runs: search.runs, failures, coverage: coverage_of(search) }
+}
 
-  Report { runs: search.runs, failures, coverage }
+fn coverage_of(search: Search) -> Coverage {
+  if search.is_complete() { :complete } else { :incomplete(search.next_plan().fault_count()) }
 }
 
 // Claims can't name the calls of a parameter, so is_failure is only ever called through this.
@@ -140,6 +140,56 @@ internal spec fn judgments() -> [Bool] { judge.calls.map(call => call.result els
 // The path that each run's Faults recorded, in order.
 internal spec fn paths_taken() -> [List<Step>] {
   runner.Faults.finish.calls.map(call => call.result else [])
+}
+
+// What `gather` found. The findings are listed oldest first.
+pub data Summary<Verdict: Owned> {
+  runs: Size,
+  findings: List<Finding<Verdict>>,
+  coverage: Coverage,
+}
+
+pub fn Summary.failed_runs(self) -> Int { @findings.sum(finding => finding.runs) }
+
+// A search that a budget cut short hasn't passed, even if it found nothing.
+pub fn Summary.passed(self) -> Bool { @coverage is :complete and @findings.is_empty() }
+
+// Makes the same runs as `explore`, but tells each trouble once. A run has failed if its verdict
+// has a symptom, and its causes are the operations of its faults, in order. It joins the oldest
+// finding that has its symptom, and whose causes appear in order among its own, or else starts a
+// new one.
+//
+// The search stops early once it has made max_runs runs, or started max_findings findings.
+pub fn gather<Verdict: Owned>(
+  max_faults: Size,
+  test: fn(edit Faults) -> Verdict,
+  symptom_of: fn(Verdict) -> Text?,
+  operation_of: fn(Str) -> Text = whole_name,
+  max_runs: Size? = none,
+  max_findings: Size? = none,
+) -> Summary<Verdict> fails Nondeterminism {
+  var search = Search.new(max_faults, max_runs), findings = Findings<Verdict>.new()
+  while search.can_run() and findings.list.size != max_findings {
+    run = runner.run(search.next_plan(), test)
+    search.record(run.schedule.steps)
+    if diagnose(run, symptom_of, operation_of) is some(trouble) { findings.add(trouble, run) }
+  }
+
+  Summary { runs: search.runs, findings: findings.into_list(), coverage: coverage_of(search) }
+}
+
+// The operation of a mark, unless `gather` is given another way to tell.
+pub fn whole_name(mark: Str) -> Text { mark }
+
+// Returns none if the run was fine.
+fn diagnose<Verdict: Owned>(
+  run: Run<Verdict>,
+  symptom_of: fn(Verdict) -> Text?,
+  operation_of: fn(Str) -> Text,
+) -> Trouble? {
+  symptom = try symptom_of(run.verdict)
+  causes = run.schedule.steps.filter(step => step.is_fault).map(step => operation_of(step.mark))
+  Trouble { symptom, causes }
 }
 
 // Runs the test once with the schedule's faults, and returns its verdict.
