@@ -20,6 +20,14 @@ pub type Finding<Verdict: Owned> = gathering.Finding<Verdict>
 // Every combination with fewer has run.
 pub type Coverage = complete | incomplete(Size)
 
+fn describe(coverage: Coverage) -> Text {
+  match coverage {
+    :complete => "complete"
+    :incomplete(faults) =>
+      "incomplete: some combinations of {faults.with_noun("fault", "faults")} weren't tried"
+  }
+}
+
 // The failures are in the order that they ran, so the first has the fewest faults.
 pub data Report<Verdict: Owned> { runs: Size, failures: List<Run<Verdict>>, coverage: Coverage }
 
@@ -32,13 +40,7 @@ pub fn Report.passed(self) -> Bool {
 
 pub Report<Verdict: Owned + Shown> is Shown {
   fn text(self) -> Text {
-    var text = "{@runs.with_noun("run", "runs")}, {@failures.size} failed, "
-    text.add(match @coverage {
-      :complete => "complete"
-      :incomplete(faults) =>
-        "incomplete: some combinations of {faults.with_noun("fault", "faults")} weren't tried"
-    })
-
+    var text = "{@runs.with_noun("run", "runs")}, {@failures.size} failed, {describe(@coverage)}"
     for run in @failures { text.add("\n  {run.verdict}: {run.schedule}") }
     text
   }
@@ -153,6 +155,40 @@ pub fn Summary.failed_runs(self) -> Int { @findings.sum(finding => finding.runs)
 
 // A search that a budget cut short hasn't passed, even if it found nothing.
 pub fn Summary.passed(self) -> Bool { @coverage is :complete and @findings.is_empty() }
+
+pub Summary<Verdict: Owned> is Shown {
+  fn text(self) -> Text {
+    var text = "{count_of(@runs, "run")}, {@failed_runs()} failed, "
+    text.add("{count_of(@findings.size, "finding")}, {describe(@coverage)}")
+    for finding in @findings {
+      causes = if finding.causes.is_empty() {
+        "with no faults"
+      } else {
+        "after !" + finding.causes.join(", !")
+      }
+
+      heading = "{finding.symptom}: {count_of(finding.runs, "run")}, {causes}"
+      text.add("\n  {on_one_line(heading)}\n    {finding.example.schedule}")
+    }
+
+    text
+  }
+}
+
+// Unlike with_noun, this puts no commas in the number.
+fn count_of(count: Size, noun: Str) -> Text {
+  if count == 1 { "1 {noun}" } else { "{count} {noun}s" }
+}
+
+// percent_encode alone would also escape every character outside ASCII.
+fn on_one_line(text: Str) -> Text {
+  var line = ""
+  for c in text.chars {
+    if c < ' ' { line.add("{c}".percent_encode()) } else { line.push_char(c) }
+  }
+
+  line
+}
 
 // Makes the same runs as `explore`, but tells each trouble once. A run has failed if its verdict
 // has a symptom, and its causes are the operations of its faults, in order. It joins the oldest

@@ -1,6 +1,6 @@
 // How failing runs are gathered into findings.
 import fault_explorer { Faults, Nondeterminism, Summary, gather, replay }
-import ./helpers { visit }
+import ./helpers { bad_if, visit, visit_abc }
 import ./store { Damage, put_twice, symptom_of }
 
 // Each finding's symptom, causes and count of runs.
@@ -10,10 +10,6 @@ fn outline<Verdict: Owned>(summary: Summary<Verdict>) -> List<(Text, List<Text>,
 
 fn examples<Verdict: Owned>(summary: Summary<Verdict>) -> List<Text> {
   summary.findings.map(finding => "{finding.example.schedule}")
-}
-
-fn bad_if(is_bad: Bool) -> Text? {
-  if is_bad { "bad" } else { none }
 }
 
 test "each of the store's bugs is one finding, whose example replays" {
@@ -46,8 +42,6 @@ test "the order of causes matters, and so do their repeats" {
   expect outline(summary)
     == [("bad", ["a", "b"], 2), ("bad", ["a", "a"], 1), ("bad", ["b", "a"], 1)]
 }
-
-fn visit_abc(edit faults: Faults) -> List<Bool> { visit(edit faults, ["a", "b", "c"]) }
 
 test "a finding's causes needn't be side by side in a run" {
   summary = gather(3, visit_abc, failed => bad_if(failed[0] and failed[2]))

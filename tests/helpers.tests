@@ -7,3 +7,9 @@ pub fn fault(mark: Str) -> Step { Step { mark, is_fault: true } }
 pub fn visit(edit faults: Faults, marks: [Text]) -> List<Bool> {
   marks.map(mark => faults.should_fail(mark))
 }
+
+pub fn visit_abc(edit faults: Faults) -> List<Bool> { visit(edit faults, ["a", "b", "c"]) }
+
+pub fn bad_if(is_bad: Bool) -> Text? {
+  if is_bad { "bad" } else { none }
+}
