@@ -1,5 +1,5 @@
 // Runs searches that are too large for a test: wide, deep, long, and cut short by a budget.
-import fault_explorer { Faults, Schedule, explore, replay }
+import fault_explorer { Faults, Schedule, explore, gather, replay }
 
 data WrongAnswer { search: Text }
 
@@ -19,6 +19,19 @@ fn failed_writes(edit faults: Faults, writes: Size) -> List<Int> {
   }
 
   failed
+}
+
+fn put_many(edit faults: Faults, puts: Size) -> Text? {
+  var has_phantom = false, has_lost = false
+  for _ in 0..puts {
+    if faults.should_fail("append") {
+      if faults.should_fail("truncate") { has_phantom = true }
+    } else if faults.should_fail("sync") and not faults.should_fail("sync") {
+      has_lost = true
+    }
+  }
+
+  if has_phantom { "phantom" } else if has_lost { "lost_write" } else { none }
 }
 
 fn check(search: Str, is_right: Bool) {
@@ -58,4 +71,9 @@ fn main() {
 
   saved = Schedule.parse("{long.failures[3].schedule}") else fail WrongAnswer { search: "saved" }
   check("replayed", replay(saved, (edit faults) => count_faults(edit faults, 200_000)) == 1)
+
+  store =
+    gather(3, (edit faults) => put_many(edit faults, 50), symptom => symptom, max_findings: 10)
+  check("store", "{store}".lines()[0] == "171701 runs, 148325 failed, 2 findings, complete")
+  check("store's counts", store.findings.map(finding => finding.runs) == [143375, 4950])
 }

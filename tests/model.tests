@@ -44,7 +44,7 @@ fn Program.reachable(self, max_faults: Int) -> Set<List<Step>> {
 }
 
 // The fewest faults come first, and then the earliest.
-fn Program.in_order(self, max_faults: Int) -> List<List<Step>> {
+pub fn Program.in_order(self, max_faults: Int) -> List<List<Step>> {
   @reachable(max_faults).keys().sorted_by(path => (fault_count(path), fault_positions(path)))
 }
 

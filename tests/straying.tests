@@ -1,5 +1,5 @@
 // Generated tests that change between the runs of one search, or before a replay.
-import fault_explorer { Faults, Nondeterminism, Schedule, Step, explore, replay }
+import fault_explorer { Faults, Nondeterminism, Schedule, Step, explore, gather, replay }
 import ./helpers { fault }
 import ./model { Limit, Node, Program, fault_count }
 
@@ -95,6 +95,27 @@ test "a search stops at the first run that strays, and says where" (
   } else {
     expect judged == ran
   }
+}
+
+test "gather stops at the same run, whatever the operations" (
+  unsteady: Unsteady,
+  max_faults: Limit,
+) {
+  var ran = List<List<Step>>(), judged = 0, reported: Nondeterminism? = none
+  _ = gather(
+    max_faults,
+    (edit faults) => ran.push(unsteady.in_run(ran.size).run(edit faults)),
+    _ => {
+      judged += 1
+      "bad"
+    },
+    operation_of: _ => "same",
+  ) catch problem {
+    reported = problem
+  }
+
+  expect (ran, reported) == unsteady.search(max_faults)
+  expect judged == if reported is none { ran.size } else { ran.size - 1 }
 }
 
 test "a replay of a changed program says where it strayed" (unsteady: Unsteady, run: RunNumber) {
