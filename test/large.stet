@@ -76,4 +76,8 @@ fn main() {
     gather(3, (edit faults) => put_many(edit faults, 50), symptom => symptom, max_findings: 10)
   check("store", "{store}".lines()[0] == "171701 runs, 148325 failed, 2 findings, complete")
   check("store's counts", store.findings.map(finding => finding.runs) == [143375, 4950])
+
+  // Each run has a symptom of its own.
+  many = gather(3, (edit faults) => failed_writes(edit faults, 50), failed => "lost {failed}")
+  check("many findings", many.runs == 20876 and many.findings.size == many.runs)
 }
