@@ -4,10 +4,11 @@
 pub module
 
 import ./faults as runner
+import ./finding_rules
 import ./findings as gathering { Findings, Trouble }
 import ./rules
 import ./schedule as schedules
-import ./search { Search, keeps_the_rules, next_plan_is_untried }
+import ./search { Search, keeps_the_rules, next_plan_is_untried, straying_is_shown }
 
 pub type Faults = runner.Faults
 pub type Step = schedules.Step
@@ -117,6 +118,7 @@ pub fn explore<Verdict: Owned>(
     invariant every run in failures { runner.came_from_test(run) }
 
     proof next_plan_is_untried(search)
+    proof straying_is_shown(search)
     run = runner.run(search.next_plan(), test)
     search.record(run.schedule.steps)
     if judge(run, is_failure) { failures.push(run) }
@@ -154,7 +156,11 @@ pub data Summary<Verdict: Owned> {
 pub fn Summary.failed_runs(self) -> Int { @findings.sum(finding => finding.runs) }
 
 // A search that a budget cut short hasn't passed, even if it found nothing.
-pub fn Summary.passed(self) -> Bool { @coverage is :complete and @findings.is_empty() }
+pub fn Summary.passed(self) -> Bool {
+  claim result == (@coverage == :complete and @findings.size == 0)
+
+  @coverage is :complete and @findings.is_empty()
+}
 
 pub Summary<Verdict: Owned> is Shown {
   fn text(self) -> Text {
@@ -204,20 +210,93 @@ pub fn gather<Verdict: Owned>(
   max_runs: Size? = none,
   max_findings: Size? = none,
 ) -> Summary<Verdict> fails Nondeterminism {
-  var search = Search.new(max_faults, max_runs), findings = Findings<Verdict>.new()
-  while search.can_run() and findings.list.size != max_findings {
-    run = runner.run(search.next_plan(), test)
-    search.record(run.schedule.steps)
-    if diagnose(run, symptom_of, operation_of) is some(trouble) { findings.add(trouble, run) }
+  // It searches by the same rules as explore.
+  claim if succeeds {
+    result.runs == paths_taken().size
+      and result.runs == runner.run.calls.size
+      and result.runs == runner.call_test.calls.size
   }
 
+  claim if succeeds and max_runs is some(most) { result.runs <= most }
+  claim if succeeds and max_findings is some(most) { result.findings.size <= most }
+  claim if succeeds {
+    rules.has_no_repeats(paths_taken())
+      and rules.stays_within(paths_taken(), max_faults)
+      and rules.has_fewest_faults_first(paths_taken())
+      and rules.has_earliest_faults_first(paths_taken())
+  }
+
+  claim if succeeds {
+    match result.coverage {
+      :complete => rules.covers(paths_taken(), max_faults)
+      :incomplete(faults) => rules.covers(paths_taken(), faults - 1)
+        and faults <= max_faults
+        and rules.leaves_untried(paths_taken(), faults)
+        and (result.runs == max_runs or result.findings.size == max_findings)
+    }
+  }
+
+  claim before runner.run(plan, _) {
+    rules.faults_in(plan.steps) <= max_faults
+      and if max_runs is some(most) { runner.run.calls.size < most }
+  }
+
+  claim if succeeds { runner.run never failed }
+  claim before diagnose<Verdict>(_, _, _) { runner.run never failed }
+  claim if fails problem { rules.is_shown_by(problem, paths_taken()) }
+
+  // Each run is diagnosed once, by its own verdict and path.
+  claim before diagnose<Verdict>(run, _, _) {
+    diagnoses().size + 1 == paths_taken().size
+      and paths_taken().last() == run.schedule.steps
+      and runner.came_from_test(run)
+  }
+
+  claim if succeeds {
+    finding_rules.have_a_cause_for_each_fault(diagnoses(), paths_taken())
+      and finding_rules.count_each_failure_once(result.findings, diagnoses())
+      and finding_rules.begin_with_examples(result.findings, diagnoses(), paths_taken())
+      and every finding in result.findings { runner.came_from_test(finding.example) }
+  }
+
+  claim if succeeds {
+    finding_rules.tell_nothing_twice(result.findings)
+      and finding_rules.have_simplest_examples(result.findings, diagnoses(), paths_taken())
+  }
+
+  // No run follows the one that starts the last finding allowed.
+  claim if succeeds and result.findings.size == max_findings {
+    paths_taken().last() == result.findings.last()?.example.schedule.steps
+  }
+
+  var search = Search.new(max_faults, max_runs), findings = Findings<Verdict>.new()
+  while search.can_run() and findings.list.size != max_findings {
+    invariant search.paths == paths_taken() and findings.paths == search.paths
+    invariant findings.troubles == diagnoses()
+    invariant finding_rules.have_a_cause_for_each_fault(findings.troubles, findings.paths)
+    invariant every finding in findings.list { runner.came_from_test(finding.example) }
+    invariant if max_findings is some(most) { findings.list.size <= most }
+    invariant if findings.list.size == max_findings {
+      search.paths.last() == findings.list.last()?.example.schedule.steps
+    }
+
+    proof next_plan_is_untried(search)
+    proof straying_is_shown(search)
+    run = runner.run(search.next_plan(), test)
+    search.record(run.schedule.steps)
+    findings.record(diagnose(run, symptom_of, operation_of), run)
+  }
+
+  proof keeps_the_rules(search)
+  proof if not search.is_complete() { next_plan_is_untried(search) }
+  proof finding_rules.simplest_come_first(findings.list, findings.troubles, findings.paths)
   Summary { runs: search.runs, findings: findings.into_list(), coverage: coverage_of(search) }
 }
 
 // The operation of a mark, unless `gather` is given another way to tell.
 pub fn whole_name(mark: Str) -> Text { mark }
 
-// Returns none if the run was fine.
+// Returns none if the run was fine. As with judge, the claims name this in place of its closures.
 fn diagnose<Verdict: Owned>(
   run: Run<Verdict>,
   symptom_of: fn(Verdict) -> Text?,
@@ -227,6 +306,9 @@ fn diagnose<Verdict: Owned>(
   causes = run.schedule.steps.filter(step => step.is_fault).map(step => operation_of(step.mark))
   Trouble { symptom, causes }
 }
+
+// What went wrong in each run, in order.
+internal spec fn diagnoses() -> [Trouble?] { diagnose.calls.map(call => call.result else none) }
 
 // Runs the test once with the schedule's faults, and returns its verdict.
 pub fn replay<Verdict: Owned>(schedule: Schedule, test: fn(edit Faults) -> Verdict) -> Verdict

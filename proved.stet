@@ -1,7 +1,8 @@
 // This file is only here for its proofs. A function that takes a test is proved for the tests that
 // the package gives it, so this gives it one that may do anything, and one that's deterministic.
 import ./fault_explorer {
-  Faults, Nondeterminism, Report, Schedule, Step, explore, replay, paths_taken, judgments,
+  Faults, Nondeterminism, Report, Schedule, Step, Summary, explore, gather, replay, paths_taken,
+  judgments,
 }
 import ./rules { faults_in }
 
@@ -12,6 +13,8 @@ pub port AnyTest {
   next_mark(previous_failed: Bool) -> Text?
   verdict() -> Int
   is_failure(verdict: Int) -> Bool
+  symptom(verdict: Int) -> Text?
+  operation(mark: Str) -> Text
 }
 
 fn any_test(edit faults: Faults) -> Int {
@@ -24,6 +27,17 @@ pub fn replay_any_test(schedule: Schedule) -> Int { replay(schedule, any_test) }
 
 pub fn explore_any_test(max_faults: Size, max_runs: Size?, max_failures: Size?) -> Report<Int> {
   explore(max_faults, any_test, verdict => AnyTest.is_failure(verdict), max_runs, max_failures)
+}
+
+pub fn gather_any_test(max_faults: Size, max_runs: Size?, max_findings: Size?) -> Summary<Int> {
+  gather(
+    max_faults,
+    any_test,
+    verdict => AnyTest.symptom(verdict),
+    mark => AnyTest.operation(mark),
+    max_runs,
+    max_findings,
+  )
 }
 
 // Any deterministic test: all that it does depends only on the steps that it has taken.

@@ -5,7 +5,7 @@
 // has only one possible parent, itself without its last fault, so none can be found twice. Forks
 // run in the order that they were found, which puts those with the fewest faults first.
 import ./rules { could_be_one_test, could_reach, covers, fails_at, faults_in, has_same_faults }
-import ./schedule { Schedule, Step }
+import ./schedule { Nondeterminism, Schedule, Step }
 
 part proofs/search, proofs/rules
 

@@ -209,6 +209,19 @@ pub proof fn next_plan_is_untried(search: Search) {
   }
 }
 
+// A run that strays from its plan parts ways with the parent that the plan came from.
+pub proof fn straying_is_shown(search: Search) {
+  require not search.is_complete()
+  claim every problem: Nondeterminism, path: List<Step> {
+    if problem.tells_apart(search.planned_steps(), path)
+        and problem.position < search.planned_steps().size {
+      rules.is_shown_by(problem, search.paths + [path])
+    }
+  } by {
+    prove problem.tells_apart(search.paths[search.forks[search.runs - 1].parent], path)
+  }
+}
+
 // A run that took the next fork's fault would be that fork, or else have a parent that took it.
 proof fn has_not_taken_next_fork(search: Search, run: Int) {
   spec next = search.forks[search.runs - 1]
