@@ -2,8 +2,10 @@
 // the package gives it, so this gives it one that may do anything, and one that's deterministic.
 import ./fault_explorer {
   Faults, Nondeterminism, Report, Schedule, Step, Summary, explore, gather, replay, paths_taken,
-  judgments,
+  judgments, diagnoses,
 }
+import ./finding_rules { appear_in_order }
+import ./findings { Finding, Trouble }
 import ./rules { faults_in }
 
 part proofs/steady
@@ -45,6 +47,8 @@ pub port SteadyTest {
   next_mark(path: [Step]) pure -> Text?
   verdict(path: [Step]) pure -> Int
   is_failure(verdict: Int) pure -> Bool
+  symptom(verdict: Int) pure -> Text?
+  operation(mark: Str) pure -> Text
 }
 
 fn steady_test(edit faults: Faults) -> Int {
@@ -126,6 +130,100 @@ fn search_steady_test(max_faults: Size, max_runs: Size?, max_failures: Size?) ->
     verdict => SteadyTest.is_failure(verdict),
     max_runs,
     max_failures,
+  )
+}
+
+// Whether the test has this trouble at the end of the path, or none.
+spec fn ends_with(path: [Step], trouble: Trouble?) -> Bool {
+  symptom_of(path) == trouble?.symptom
+    and if trouble is some(failure) { failure.causes == causes_of(path) }
+}
+
+spec fn symptom_of(path: [Step]) -> Text? { SteadyTest.symptom(SteadyTest.verdict(path)) }
+
+spec fn causes_of(path: [Step]) -> [Text] {
+  path.filter(step => step.is_fault).map(step => SteadyTest.operation(step.mark))
+}
+
+// Whether the path has no symptom, or a finding has that symptom and some of its causes, in order.
+spec fn is_told_by(path: [Step], findings: [Finding<Int>]) -> Bool {
+  symptom = symptom_of(path) else return true
+  any finding in findings {
+    finding.symptom == symptom and appear_in_order(finding.causes, causes_of(path))
+  }
+}
+
+pub fn gather_steady_test(max_faults: Size, max_runs: Size?, max_findings: Size?) -> Summary<Int> {
+  claim succeeds
+
+  // The troubles that gather's own claims count are really those of its runs.
+  claim every path in paths_taken() { is_reachable(path) }
+  claim every run, trouble in diagnoses() {
+    run < paths_taken().size and ends_with(paths_taken()[run], trouble)
+  }
+
+  claim if succeeds {
+    every finding in result.findings {
+      replays_as(finding.example.schedule, finding.example.verdict)
+        and SteadyTest.symptom(finding.example.verdict) == finding.symptom
+        and finding.causes == causes_of(finding.example.schedule.steps)
+    }
+  }
+
+  // The worst that could happen is a symptom that a complete search doesn't mention, or a pass for
+  // code that some faults within the limit would break.
+  claim if succeeds and result.coverage is :complete {
+    every path: List<Step> {
+      if is_reachable(path) and faults_in(path) <= max_faults {
+        paths_taken().has(path) and is_told_by(path, result.findings)
+      }
+    }
+  }
+
+  claim if succeeds and result.passed() {
+    every path: List<Step> {
+      if is_reachable(path) and faults_in(path) <= max_faults { symptom_of(path) is none }
+    }
+  }
+
+  summary = diagnose_steady_test(max_faults, max_runs, max_findings) catch problem {
+    proof shows_no_problem(paths_taken(), problem)
+    fail problem
+  }
+
+  proof tells_every_run(summary.findings, diagnoses(), paths_taken())
+  proof if summary.coverage is :complete { covers_reachable_paths(paths_taken(), max_faults) }
+  summary
+}
+
+// Like search_steady_test, this is for the prover to carry its claims around the loop.
+fn diagnose_steady_test(max_faults: Size, max_runs: Size?, max_findings: Size?) -> Summary<Int> {
+  claim every path in paths_taken() { is_reachable(path) }
+  claim every run, trouble in diagnoses() {
+    run < paths_taken().size and match trouble {
+      some(failure) => symptom_of(paths_taken()[run]) == failure.symptom
+      none => symptom_of(paths_taken()[run]) is none
+    }
+  }
+
+  claim every run, trouble in diagnoses() {
+    run < paths_taken().size
+      and if trouble is some(failure) { are_causes_of(failure.causes, paths_taken()[run]) }
+  }
+
+  claim if succeeds {
+    every finding in result.findings {
+      replays_as(finding.example.schedule, finding.example.verdict)
+    }
+  }
+
+  gather(
+    max_faults,
+    steady_test,
+    verdict => SteadyTest.symptom(verdict),
+    mark => SteadyTest.operation(mark),
+    max_runs,
+    max_findings,
   )
 }
 
