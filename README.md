@@ -39,6 +39,7 @@ demo/main.stet is a longer example, with a retry, a budget and a fix.
 | `report.passed()` | True only if the search was complete and found no failure. |
 | `report.failures` | Each failing run's `verdict` and `schedule`, simplest first. |
 | `report.coverage` | `:complete`, or `:incomplete(n)` if a budget left something untried. Every combination of fewer than `n` faults has then run. |
+| `gather(max_faults, test, symptom_of)` | The same search, which tells each trouble once. See the next section. |
 | `replay(schedule, test)` | Runs the test once under a schedule, and returns its verdict. |
 | `"{schedule}"`, `Schedule.parse(text)` | Write a schedule as one line, and read it back. `!` marks a fault. Spaces, tabs and line breaks around the line are ignored. |
 | `schedule.through_last_fault()` | The same faults, with any path allowed after the last. Use it to try a fix. |
@@ -46,12 +47,79 @@ demo/main.stet is a longer example, with a retry, a budget and a fix.
 | `faults.lend()`, `faults.take_back(edit lent)` | Hand the Faults to a fake, and get it back. |
 | `Faults.disabled()` | Never fails and records nothing, for running marked code in production. |
 
+## Gathering failures into findings
+`explore` keeps every failing run. Use it when you expect none or a few, or want each one's verdict
+and schedule. `gather` makes the same runs in the same order, but only keeps one example of each
+trouble. Use it when one bug fails many runs, and would bury the next.
+
+```stet
+import local/fault_explorer { Faults, gather }
+
+type Damage = intact | lost_write | phantom
+
+fn put_twice(edit faults: Faults) -> Damage {
+  var damage = Damage.intact
+  for key in 1..=2 {
+    if faults.should_fail("append {key}") {
+      if faults.should_fail("truncate {key}") { damage = :phantom }
+    } else if faults.should_fail("sync {key}") and not faults.should_fail("sync {key}") {
+      if damage == :intact { damage = :lost_write }
+    }
+  }
+
+  damage
+}
+
+fn main() -> u8 {
+  summary = gather(
+    3,
+    put_twice,
+    damage => if damage == :intact { none } else { damage.name },
+    operation_of: mark => mark.cut(' ').0,
+    max_runs: 1_000_000,
+    max_findings: 10,
+  )
+
+  Console.print("{summary}")
+  if summary.passed() { 0 } else { 1 }
+}
+```
+```text
+21 runs, 13 failed, 2 findings, complete
+  lost_write: 7 runs, after !sync
+    append 1 > !sync 1 > sync 1 > append 2 > sync 2 > end
+  phantom: 6 runs, after !append, !truncate
+    !append 1 > !truncate 1 > append 2 > sync 2 > end
+```
+Each finding's second line is its example's schedule, and you can paste all of it into a replay.
+
+A run's *causes* are the operations of its faults, in order, with repeats. A failing run joins the
+oldest finding that has its *symptom*, and whose causes all appear among the run's in the same
+order, not necessarily side by side. If none fits, it starts a new one, and is its *example*.
+
+| Name | What it is |
+|-|-|
+| `symptom_of` | Returns a verdict's symptom, or `none` if the run was fine. An empty text is a symptom too. |
+| `operation_of` | Optional. Turns a mark's name into its operation, which is otherwise the whole name. Schedules and the check for nondeterminism still use whole names. |
+| `max_runs`, `max_findings` | Optional budgets. The search stops right after the run that starts the last finding allowed. |
+| `summary.findings` | Each finding's `symptom`, `causes`, count of `runs` and `example`, oldest first. The example has a `verdict` and a `schedule`, and is among the runs counted. |
+| `summary.runs`, `summary.failed_runs()` | How many runs were made, and how many of them failed. |
+| `summary.passed()`, `summary.coverage` | As for `explore`'s report. |
+
+**A finding isn't always one bug.** A second bug with the same symptom, whose causes include the
+first's, stays hidden until the first is fixed. So search again after each fix. One bug can also
+make many findings, if its symptom or its operations have a number in them.
+
+A run that joins a finding isn't kept. With 50 puts, such a store makes 171,701 runs and fails
+148,325 of them, in about the time and the 4.5 MB that it takes when nothing fails.
+
 ## Writing a test
 - **Build fresh state inside the test,** and catch your own failures there to make them a verdict.
-- **Nondeterminism.** `explore` and `replay` fail with `Nondeterminism` when a rerun visits other
-  marks than were recorded. It names the step, and what was expected and found there. Only names are
-  compared, so put what matters in them, as in `"write block {n}"`. No combination runs twice, so a
-  difference goes unseen if it's in a verdict alone, or past the steps that a later run repeats.
+- **Nondeterminism.** `explore`, `gather` and `replay` fail with `Nondeterminism` when a rerun
+  visits other marks than were recorded. It names the step, and what was expected and found there.
+  Only names are compared, so put what matters in them, as in `"write block {n}"`. No combination
+  runs twice, so a difference goes unseen if it's in a verdict alone, or past the steps that a later
+  run repeats.
 - **Marks on a `Faults.disabled()` inside a test are never tried,** and the search can still pass.
 - **Print schedules, and don't log them.** A log cuts text at 1,000 bytes, and what's left can't be
   replayed. Use `Console.print`, and then `Stdout.flush()` if the run may hang.
@@ -63,7 +131,8 @@ demo/main.stet is a longer example, with a retry, a budget and a fix.
 - **Set both budgets on a large search.** The explorer keeps about 24 bytes for each combination
   that it has found, even if it never runs it, and only `max_runs` bounds those. With 10,000
   operations and a limit of 2, that's 1.2 GB before the first run with two faults. Each failure
-  keeps its whole path, at about 70 bytes a step, and `max_failures` bounds those.
+  keeps its whole path, at about 70 bytes a step, and `max_failures` bounds those. So does each
+  finding's example, and `max_findings` bounds those.
 
 ## Lending the Faults to a fake
 ```stet
@@ -88,22 +157,32 @@ Lending a `Faults.disabled()` leaves both sides disabled, so none of this panics
 tests/carrying.tests has a fake that provides a port.
 
 ## What's proved
-`explore` and `replay` are proved for two model tests, in proved.stet.
+`explore`, `gather` and `replay` are proved for two model tests, in proved.stet.
 
 **For any deterministic test,** whose marks and verdict depend only on the steps that it has taken:
 - A search never accuses it of nondeterminism.
 - A complete search has run every combination that the test can reach within the limit.
 - If the report has `passed()`, none of those combinations makes the test fail.
 - Each failure's schedule replays it, with the same verdict.
+- Each finding's example replays with the same verdict, and has the finding's symptom and causes.
+- After a complete `gather`, each of those combinations that fails has a finding with its symptom,
+  whose causes appear in order among its own.
 
 **For any test, even one that changes between runs,** in a search that returns a report:
 - No combination runs twice, and none has more faults than the limit. Those with fewer come first,
   and among those with as many, the one whose faults come earliest.
-- The failures are just the runs that `is_failure` picked, in order, each with its own verdict and
-  its whole path.
+- `explore`'s failures are just the runs that `is_failure` picked, in order, each with its own
+  verdict and its whole path.
 - It never goes over a budget, and is only incomplete if one was used up.
 - If it says `:incomplete(n)`, n is within the limit, and a combination of n faults really was left
   untried. If the test is deterministic, every one of fewer has run.
+
+**Of findings,** for any test:
+- Each failing run is counted once, in the oldest finding that fits it, and no other run is counted.
+- No finding's causes appear in order among those of another with the same symptom.
+- Each finding's example is its first run, and none of its runs has fewer faults. Findings are
+  listed in the order of their examples.
+- No run follows the one that starts the last finding allowed.
 
 **Of nondeterminism:**
 - A run is refused exactly when it strays from its schedule, and then its verdict is never judged or
@@ -124,6 +203,8 @@ if any of its end is missing. `through_last_fault` keeps just the steps up to th
 ## Where the proofs stop
 - The model tests return an Int, and only use their Faults to call `should_fail`. Other types of
   verdict, and a whole search of a test that lends its Faults, are only tested.
+- That a run's symptom and causes are what `symptom_of` and `operation_of` gave is only proved for a
+  deterministic test, and if those two always give the same answer.
 - They're about calls that end. That a search finishes, and that the explorer doesn't panic, is only
   tested.
 - Nothing proves that your test is deterministic. That's checked at run time, and only as far as
@@ -133,9 +214,11 @@ if any of its end is missing. `through_last_fault` keeps just the steps up to th
 ## What's only tested
 - Reports and errors print the right thing, and `Schedule.parse` refuses text that a log has
   shortened, that has a broken escape, or whose marks hold an unescaped `!`, `>` or line break.
+- `gather` makes exactly the runs that `explore` does. Each is proved to keep the rules of order
+  above, but no proof compares the two.
 - Text that was typed by hand means the same however it's indented.
 - `faults.schedule()` replays the run in progress, and `Faults.disabled()` never fails.
 - Each misuse of a loan panics with its own message, and a proper loan or a disabled one doesn't.
 
-The search is also compared with slow models on generated tests, including ones that change between
-runs, and test/large.stet runs large searches. The times and sizes above were measured by hand.
+Both searches are also compared with slow models on generated tests, including ones that change
+between runs, and test/large.stet runs large ones. The times and sizes above were measured by hand.
