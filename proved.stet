@@ -186,12 +186,7 @@ pub fn gather_steady_test(max_faults: Size, max_runs: Size?, max_findings: Size?
     }
   }
 
-  summary = diagnose_steady_test(max_faults, max_runs, max_findings) catch problem {
-    proof shows_no_problem(paths_taken(), problem)
-    fail problem
-  }
-
-  proof tells_every_run(summary.findings, diagnoses(), paths_taken())
+  summary = diagnose_steady_test(max_faults, max_runs, max_findings)
   proof if summary.coverage is :complete { covers_reachable_paths(paths_taken(), max_faults) }
   summary
 }

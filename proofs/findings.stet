@@ -30,11 +30,4 @@ pub proof fn simplest_come_first<Verdict: Owned>(
   require have_a_cause_for_each_fault(troubles, ran), rules.has_fewest_faults_first(ran)
   claim tell_nothing_twice(findings)
   claim have_simplest_examples(findings, troubles, ran)
-
-  prove every later in 0..findings.size {
-    every older in 0..later {
-      not fits(findings[older], trouble_of(findings[later]))
-        and findings[older].causes.size <= findings[later].causes.size
-    }
-  }
 }

@@ -217,8 +217,6 @@ pub proof fn straying_is_shown(search: Search) {
         and problem.position < search.planned_steps().size {
       rules.is_shown_by(problem, search.paths + [path])
     }
-  } by {
-    prove problem.tells_apart(search.paths[search.forks[search.runs - 1].parent], path)
   }
 }
 

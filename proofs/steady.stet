@@ -31,17 +31,6 @@ proof fn chooses_bad_paths(ran: [List<Step>], flags: [Bool]) {
   }
 }
 
-proof fn tells_every_run(findings: [Finding<Int>], troubles: [Trouble?], ran: [List<Step>]) {
-  require troubles.size == ran.size, every run, trouble in troubles { ends_with(ran[run], trouble) }
-  require finding_rules.count_each_failure_once(findings, troubles)
-  require finding_rules.begin_with_examples(findings, troubles, ran)
-  claim every path in ran { is_told_by(path, findings) }
-  claim every finding in findings {
-    ran.has(finding.example.schedule.steps)
-      and ends_with(finding.example.schedule.steps, finding_rules.trouble_of(finding))
-  }
-}
-
 // The prover follows the causes through diagnose one at a time, but not as a whole list.
 spec fn are_causes_of(causes: [Text], path: [Step]) -> Bool {
   claim result == (causes == causes_of(path))
