@@ -1,7 +1,10 @@
 # Notes
 
 ## Open questions
-None.
+- Should a report cut a schedule at 12 steps even if a fault comes later? "Shorter schedules in the
+  printed reports" asks for 12, but nothing fails after an `any`, so that line would replay another
+  run, which may well pass. That breaks rules 4 and 11, so for now the line goes on through its last
+  fault, and can still be long. If it has to be short, it needs an ending that `parse` refuses.
 
 ## Rules that must always hold
 1. If I'm told that the search is complete, every combination of faults that my test can reach
@@ -23,6 +26,8 @@ None.
    appear in order among its own. No other run is counted.
 10. No finding's causes appear in order among those of another with the same symptom.
 11. Each finding's example replays with that symptom, and no run in the finding has fewer faults.
+12. The steps that a report shows are the first steps of that run, in order, and the line only
+    finishes with `end` if none was left out.
 
 ## Other rules
 - A replay checks its whole path, unless `through_last_fault` relaxes it.
@@ -54,4 +59,7 @@ None.
 - A printed finding takes exactly two lines. In the first, a character below the space is written
   `%XX`, in the symptom or a cause, and all others as they are, even `%`. The second is the
   example's schedule alone.
-- `gather`'s report writes its counts of runs and findings without commas, as in "11481 runs".
+- Both printed reports show a schedule's first 12 steps, or all up to its last fault if that comes
+  later. The line finishes with `any` if that leaves a step out, and otherwise with `end`. A
+  schedule is whole everywhere else.
+- Both reports write their counts of runs, failures and findings without commas, as in "11481 runs".
