@@ -41,7 +41,7 @@ pub fn Report.passed(self) -> Bool {
 
 pub Report<Verdict: Owned + Shown> is Shown {
   fn text(self) -> Text {
-    var text = "{@runs.with_noun("run", "runs")}, {@failures.size} failed, {describe(@coverage)}"
+    var text = "{count_of(@runs, "run")}, {@failures.size} failed, {describe(@coverage)}"
     for run in @failures { text.add("\n  {run.verdict}: {run.schedule}") }
     text
   }

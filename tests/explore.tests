@@ -1,5 +1,6 @@
 import fault_explorer { Faults, Nondeterminism, Report, Schedule, explore, replay }
 import ./helpers { fault, pass, visit }
+import ./store { put_many }
 
 // Returns the combinations in the order that they ran, with an x for each fault.
 fn combinations(max_faults: Size, test: fn(edit Faults) -> List<Bool>) -> List<Text> {
@@ -134,4 +135,10 @@ test "a search can stop at its first failure" {
 test "a complete search that found a failure hasn't passed" {
   report = explore(2, book, outcome => outcome == :money_lost, max_failures: 1)
   expect report.coverage == :complete and not report.passed()
+}
+
+test "the count of runs has no commas, and only one run is singular" {
+  expect "{explore(3, (edit faults) => put_many(edit faults, 20), _ => false)}"
+    == "11481 runs, 0 failed, complete"
+  expect "{explore(0, book, _ => false)}" == "1 run, 0 failed, complete"
 }
