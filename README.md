@@ -91,7 +91,8 @@ fn main() -> u8 {
   phantom: 6 runs, after !append, !truncate
     !append 1 > !truncate 1 > append 2 > sync 2 > end
 ```
-Each finding's second line is its example's schedule, and you can paste all of it into a replay.
+Each finding's second line is its example's schedule, shortened if it's long, and you can paste all
+of that line into a replay.
 
 A run's *causes* are the operations of its faults, in order, with repeats. A failing run joins the
 oldest finding that has its *symptom*, and whose causes all appear among the run's in the same
@@ -112,6 +113,20 @@ make many findings, if its symptom or its operations have a number in them.
 
 A run that joins a finding isn't kept. With 50 puts, such a store makes 171,701 runs and fails
 148,325 of them, in about the time and the 4.5 MB that it takes when nothing fails.
+
+## Long schedules
+Both printed reports show only the first 12 steps of a longer schedule, and finish it with `any` in
+place of `end`.
+```text
+14 runs, 1 failed, complete
+  torn: w1 > !w2 > w3 > w4 > w5 > w6 > w7 > w8 > w9 > w10 > w11 > w12 > any
+```
+After an `any`, a replay doesn't check the path, and nothing fails. So **a report never leaves out a
+fault.** If one comes after step 12, the line goes on through the last of them, and still replays
+its run. If that's the run's last step, the line is whole, and finishes with `end`.
+
+To get a whole schedule, print it by itself, as in `"{report.failures[0].schedule}"` or
+`"{summary.findings[0].example.schedule}"`. The one in a message about nondeterminism is whole too.
 
 ## Writing a test
 - **Build fresh state inside the test,** and catch your own failures there to make them a verdict.

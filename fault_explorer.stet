@@ -42,7 +42,7 @@ pub fn Report.passed(self) -> Bool {
 pub Report<Verdict: Owned + Shown> is Shown {
   fn text(self) -> Text {
     var text = "{count_of(@runs, "run")}, {@failures.size} failed, {describe(@coverage)}"
-    for run in @failures { text.add("\n  {run.verdict}: {run.schedule}") }
+    for run in @failures { text.add("\n  {run.verdict}: {run.schedule.shortened()}") }
     text
   }
 }
@@ -174,7 +174,7 @@ pub Summary<Verdict: Owned> is Shown {
       }
 
       heading = "{finding.symptom}: {count_of(finding.runs, "run")}, {causes}"
-      text.add("\n  {on_one_line(heading)}\n    {finding.example.schedule}")
+      text.add("\n  {on_one_line(heading)}\n    {finding.example.schedule.shortened()}")
     }
 
     text

@@ -34,6 +34,14 @@ fn put_many(edit faults: Faults, puts: Size) -> Text? {
   if has_phantom { "phantom" } else if has_lost { "lost_write" } else { none }
 }
 
+const store_report = """
+  171701 runs, 148325 failed, 2 findings, complete
+    lost_write: 143375 runs, after !sync
+      append > !sync > sync > append > sync > append > sync > append > sync > append > sync > append > any
+    phantom: 4950 runs, after !append, !truncate
+      !append > !truncate > append > sync > append > sync > append > sync > append > sync > append > sync > any
+  """
+
 fn check(search: Str, is_right: Bool) {
   if not is_right { fail WrongAnswer { search } }
 }
@@ -71,11 +79,19 @@ fn main() {
 
   saved = Schedule.parse("{long.failures[3].schedule}") else fail WrongAnswer { search: "saved" }
   check("replayed", replay(saved, (edit faults) => count_faults(edit faults, 200_000)) == 1)
+  check("long's report", "{long}".lines()[1] == "  1: !{"write > ".repeat(12)}any")
 
   store =
     gather(3, (edit faults) => put_many(edit faults, 50), symptom => symptom, max_findings: 10)
-  check("store", "{store}".lines()[0] == "171701 runs, 148325 failed, 2 findings, complete")
+  check("store", "{store}" == store_report)
   check("store's counts", store.findings.map(finding => finding.runs) == [143375, 4950])
+
+  examples = store.findings.map(finding => finding.example.schedule)
+  check("store's examples", examples.map(schedule => schedule.steps.size) == [101, 100])
+  for schedule in examples {
+    text = "{schedule}"
+    check("whole example", text.ends_with(" > end") and Schedule.parse(text) == schedule)
+  }
 
   // Each run has a symptom of its own.
   many = gather(3, (edit faults) => failed_writes(edit faults, 50), failed => "lost {failed}")
