@@ -182,6 +182,7 @@ tests/carrying.tests has a fake that provides a port.
 - Each finding's example replays with the same verdict, and has the finding's symptom and causes.
 - After a complete `gather`, each of those combinations that fails has a finding with its symptom,
   whose causes appear in order among its own.
+- A run's schedule still replays it once it's shortened, with the same path and verdict.
 
 **For any test, even one that changes between runs,** in a search that returns a report:
 - No combination runs twice, and none has more faults than the limit. Those with fewer come first,
@@ -214,6 +215,9 @@ or enables a disabled one.
 
 **Of schedules:** each reads back from its text, however that's indented, and the text is refused
 if any of its end is missing. `through_last_fault` keeps just the steps up to the last fault.
+Shortening a run's schedule keeps just its first 12 steps, or all up to its last fault if that comes
+later. What's left finishes with `end` exactly if no step was left out. That the reports print that
+shortened schedule is only tested.
 
 ## Where the proofs stop
 - The model tests return an Int, and only use their Faults to call `should_fail`. Other types of

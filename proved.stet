@@ -230,6 +230,22 @@ pub fn replay_steady_test(schedule: Schedule) -> Int {
   replay(schedule, steady_test)
 }
 
+pub fn replay_shortened(schedule: Schedule) -> Int {
+  // The worst that shortening could do is give a line that replays some other run, or that accuses
+  // the test.
+  claim if is_reachable(schedule.steps) {
+    succeeds and paths_taken() == [schedule.steps] and result == SteadyTest.verdict(schedule.steps)
+  }
+
+  shown = schedule.shortened()
+  verdict = replay(shown, steady_test)
+  proof if is_reachable(schedule.steps) {
+    allowed_paths_agree(shown, schedule.steps, paths_taken()[0], 0)
+  }
+
+  verdict
+}
+
 spec fn replays_as(schedule: Schedule, verdict: Int) -> Bool {
   not schedule.is_open
     and is_reachable(schedule.steps)

@@ -29,6 +29,12 @@ const steps_shown = 12
 // What a printed report shows. It never leaves out a fault, however late, since nothing fails after
 // an open schedule's steps, and a replay would silently make another run.
 internal fn Schedule.shortened(self) -> Schedule {
+  claim result.steps.is_prefix_of(@steps)
+  claim result.is_open == (@is_open or result.steps.size < @steps.size)
+  claim result.steps.size >= min(12, @steps.size)
+  claim if result.steps.size > 12 { result.steps[result.steps.size - 1].is_fault }
+  claim result.allows(@steps)
+
   size = max(steps_shown, @size_through_last_fault())
   if size < @steps.size { Schedule { steps: copy @steps[..size], is_open: true } } else { self }
 }

@@ -39,3 +39,21 @@ spec fn are_causes_of(causes: [Text], path: [Step]) -> Bool {
   causes.size == failed.size
     and every at in 0..failed.size { causes[at] == SteadyTest.operation(failed[at].mark) }
 }
+
+// A schedule settles every fault, and the test then settles every mark.
+proof fn allowed_paths_agree(schedule: Schedule, a: [Step], b: [Step], at: Int) {
+  require is_reachable(a), is_reachable(b), schedule.allows(a), schedule.allows(b)
+  require 0 <= at <= min(a.size, b.size), a[..at] == b[..at]
+  claim a == b
+  decreases a.size - at
+
+  if at < min(a.size, b.size) {
+    prove a[at].mark == b[at].mark
+    allowed_paths_agree(schedule, a, b, at + 1)
+  } else {
+    // One path has ended, so the test has no next mark for the other.
+    prove SteadyTest.next_mark(a[..at]) is none
+    prove if at < a.size { SteadyTest.next_mark(a[..at]) == a[at].mark }
+    prove if at < b.size { SteadyTest.next_mark(b[..at]) == b[at].mark }
+  }
+}
