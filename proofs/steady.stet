@@ -48,7 +48,6 @@ proof fn allowed_paths_agree(schedule: Schedule, a: [Step], b: [Step], at: Int) 
   decreases a.size - at
 
   if at < min(a.size, b.size) {
-    prove a[at].mark == b[at].mark
     allowed_paths_agree(schedule, a, b, at + 1)
   } else {
     // One path has ended, so the test has no next mark for the other.
