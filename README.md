@@ -172,17 +172,18 @@ Lending a `Faults.disabled()` leaves both sides disabled, so none of this panics
 tests/carrying.tests has a fake that provides a port.
 
 ## What's proved
-`explore`, `gather` and `replay` are proved for two model tests, in proved.stet.
+`explore`, `gather` and `replay` are proved for two models of your test, in proved.stet. One stands
+for any deterministic test, and the other for a test that may do something else on every run.
 
 **For any deterministic test,** whose marks and verdict depend only on the steps that it has taken:
 - A search never accuses it of nondeterminism.
 - A complete search has run every combination that the test can reach within the limit.
-- If the report has `passed()`, none of those combinations makes the test fail.
+- If a search has `passed()`, none of those combinations makes the test fail.
 - Each failure's schedule replays it, with the same verdict.
 - Each finding's example replays with the same verdict, and has the finding's symptom and causes.
 - After a complete `gather`, each of those combinations that fails has a finding with its symptom,
   whose causes appear in order among its own.
-- A run's schedule still replays it once it's shortened, with the same path and verdict.
+- A schedule that's shortened for a report still replays its run, with the same path and verdict.
 
 **For any test, even one that changes between runs,** in a search that returns a report:
 - No combination runs twice, and none has more faults than the limit. Those with fewer come first,
@@ -202,37 +203,42 @@ tests/carrying.tests has a fake that provides a port.
 
 **Of nondeterminism:**
 - A run is refused exactly when it strays from its schedule, and then its verdict is never judged or
-  returned. An operation fails exactly when the schedule says so.
-- A search only reports it if its last run and an earlier one took the same steps, and then went
-  different ways. There and in a replay, the position, the expected mark and the found mark are
-  those of the first difference.
-- Even a search that ends that way, or in a panic, never starts a run past `max_runs`, or with a
+  returned. In a search, that schedule stops at the run's last fault, so later steps aren't checked.
+- An operation fails exactly when the schedule says so.
+- A search only reports nondeterminism if its last run and an earlier one took the same steps, and
+  then went different ways.
+- The position, the expected mark and the found mark are those of the first difference, in a search
+  or a replay.
+- Even a search that ends in nondeterminism or a panic never starts a run past `max_runs`, or with a
   schedule of more faults than the limit.
 
 **Of lending:** in any order of `lend`, `take_back` and marks, among any number of fakes, every mark
 that any side visits is on the run's path, or the run panics. None of those calls disables a Faults,
 or enables a disabled one.
 
-**Of schedules:** each reads back from its text, however that's indented, and the text is refused
-if any of its end is missing. `through_last_fault` keeps just the steps up to the last fault.
-Shortening a run's schedule keeps just its first 12 steps, or all up to its last fault if that comes
-later. What's left finishes with `end` exactly if no step was left out. That the reports print that
-shortened schedule is only tested.
+**Of schedules:**
+- Each reads back from its text, however that's indented, and the text is refused if any of its end
+  is missing. Both are proved for text with nothing after it, not even a line break.
+- `through_last_fault` keeps just the steps up to the last fault.
+- A schedule that's shortened for a report has just its run's first 12 steps, or all up to its last
+  fault if that comes later. It finishes with `end` exactly if no step was left out.
 
 ## Where the proofs stop
 - The model tests return an Int, and only use their Faults to call `should_fail`. Other types of
   verdict, and a whole search of a test that lends its Faults, are only tested.
-- That a run's symptom and causes are what `symptom_of` and `operation_of` gave is only proved for a
-  deterministic test, and if those two always give the same answer.
-- They're about calls that end. That a search finishes, and that the explorer doesn't panic, is only
-  tested.
+- That the explorer goes by the answers of your `is_failure`, `symptom_of` and `operation_of` is only
+  proved for a deterministic test, and if those always give the same answer for the same argument.
+- The proofs are about calls that end. That a search finishes, and that the explorer doesn't panic,
+  is only tested.
 - Nothing proves that your test is deterministic. That's checked at run time, and only as far as
   "Writing a test" says. That it didn't leave a disabled Faults in place of its own is checked at
   run time too. A test that swaps its Faults with another search's isn't caught.
 
 ## What's only tested
-- Reports and errors print the right thing, and `Schedule.parse` refuses text that a log has
-  shortened, that has a broken escape, or whose marks hold an unescaped `!`, `>` or line break.
+- Reports and errors print the right thing, including each shortened schedule.
+- `summary.failed_runs()` adds up the findings' counts.
+- `Schedule.parse` ignores a line break after the text. It refuses text that a log has shortened,
+  that has a broken escape, or whose marks hold an unescaped `!`, `>` or line break.
 - `gather` makes exactly the runs that `explore` does. Each is proved to keep the rules of order
   above, but no proof compares the two.
 - Text that was typed by hand means the same however it's indented.
