@@ -4,6 +4,7 @@
 // follows that parent up to some step after the parent's last fault, and fails there. A combination
 // has only one possible parent, itself without its last fault, so none can be found twice. Forks
 // run in the order that they were found, which puts those with the fewest faults first.
+import ./names { Names }
 import ./rules { could_be_one_test, could_reach, covers, fails_at, faults_in, has_same_faults }
 import ./schedule { Nondeterminism, Schedule, Step }
 
@@ -18,7 +19,7 @@ pub type Search {
   pub readonly max_faults: Size,
   pub readonly max_runs: Size?,
   forks: List<Fork> = [],
-  names: Names = Names {},
+  names: Names = Names.new(),  // A search has far more forks than names.
   pub readonly runs: Size = 0,
   pub readonly paths: ProofOnly<List<List<Step>>> = proof_only([]),  // What each run did.
 }
@@ -107,18 +108,4 @@ pub fn Search.record(edit self, path: [Step]) {
   } by {
     keeps_every_fork(old @forks, @forks, old @paths, path, @max_faults, run)
   }
-}
-
-// Keeps each mark's name once, since a search has far more forks than names.
-type Names { texts: List<Text> = [], indexes: Map<Text, Size> = Map() }
-  claim every name, index in @indexes { @texts.get(index) == name }
-
-fn Names.index_of(edit self, name: Str) -> Size {
-  claim @texts.get(result) == name and (old @texts).is_prefix_of(@texts)
-
-  if @indexes.get(name) is some(index) { return index }
-  index = @texts.size
-  @texts.push(name)
-  @indexes[name] = index
-  index
 }
