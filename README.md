@@ -114,6 +114,11 @@ make many findings, if its symptom or its operations have a number in them.
 A run that joins a finding isn't kept. With 50 puts, such a store makes 171,701 runs and fails
 148,325 of them, in about the time and the 4.5 MB that it takes when nothing fails.
 
+Many findings can share a symptom at little cost, whichever causes they have in common. A search of
+536,155 runs with 16,264 such findings takes about a second, as it does with a symptom for each. A
+run only takes long to place if it nearly fits thousands of findings, and there's no one cause that
+they share and it lacks.
+
 ## Long schedules
 Both printed reports show only the first 12 steps of a longer schedule, and finish it with `any` in
 place of `end`.

@@ -1,6 +1,7 @@
 // Gathers failing runs into findings, and keeps only the first run of each.
 import ./faults { Run }
-import ./finding_rules { appear_in_order, fits, home_of, keeps_homes }
+import ./finding_index { FindingIndex }
+import ./finding_rules { keeps_homes }
 import ./schedule { Step }
 
 // What went wrong in a run. The causes are the operations of its faults, in order, with repeats.
@@ -14,11 +15,10 @@ pub data Finding<Verdict: Owned> {
   example: Run<Verdict>,
 }
 
-// The list has the oldest finding first. The index has their positions by symptom and first cause,
-// since names or symptoms with numbers in them make too many findings to try them all on each run.
+// The list has the oldest finding first.
 pub type Findings<Verdict: Owned> {
   pub readonly list: List<Finding<Verdict>> = [],
-  index: Map<(Text, Text?), List<Size>> = Map(),
+  index: FindingIndex = FindingIndex.new(),
 
   // What each run did, and what went wrong in it.
   pub readonly paths: ProofOnly<List<List<Step>>> = proof_only([]),
@@ -27,9 +27,6 @@ pub type Findings<Verdict: Owned> {
   claim @paths.size == @troubles.size
   claim finding_rules.count_each_failure_once(@list, @troubles)
   claim finding_rules.begin_with_examples(@list, @troubles, @paths)
-  claim every at, finding in @list {
-    @index.get((finding.symptom, finding.causes.first())) is some(positions) and positions.has(at)
-  }
 
 pub fn Findings.new() -> Findings<Verdict> { Findings {} }
 
@@ -49,10 +46,10 @@ pub fn Findings.record(edit self, diagnosis: Trouble?, take run: Run<Verdict>) {
 
   spec path = run.schedule.steps
   if diagnosis is some(trouble) {
-    if @oldest_fit(trouble) is some(oldest) {
+    if @index.oldest_fit(trouble) is some(oldest) {
       @list[oldest].runs += 1
     } else {
-      @index.get_or_insert((trouble.symptom, trouble.causes.first()), []).push(@list.size)
+      @index.add(trouble)
       @list.push(Finding {
         symptom: trouble.symptom,
         causes: trouble.causes,
@@ -65,46 +62,4 @@ pub fn Findings.record(edit self, diagnosis: Trouble?, take run: Run<Verdict>) {
   proof keeps_homes(old @list, @list, @troubles, diagnosis)
   @paths = proof_only(@paths + [path])
   @troubles = proof_only(@troubles + [diagnosis])
-}
-
-fn Findings.oldest_fit(self, trouble: Trouble) -> Size? {
-  claim result == home_of(@list, trouble)
-
-  // A finding that fits begins with one of the run's causes, or has none.
-  var first_causes = Set<Text?>.of([none])
-  for cause in trouble.causes { first_causes.add(cause) }
-  prove first_causes.has(none) and every cause in trouble.causes { first_causes.has(some(cause)) }
-  prove every finding in @list {
-    if fits(finding, trouble) and finding.causes.size > 0 { trouble.causes.has(finding.causes[0]) }
-  }
-
-  var fitting = List<Size>()
-  for first_cause in first_causes {
-    invariant every at in fitting { at < @list.size and fits(@list[at], trouble) }
-    invariant every at, finding in @list {
-      if fits(finding, trouble) { fitting.has(at) or _rest.has(finding.causes.first()) }
-    }
-
-    positions = @index.get((trouble.symptom, first_cause)) else continue
-    fitting.append(positions.filter(at => @list[at].fits(trouble)))
-  }
-
-  fitting.min()
-}
-
-fn Finding.fits(self, trouble: Trouble) -> Bool {
-  claim result == fits(self, trouble)
-
-  if @symptom != trouble.symptom { return false }
-  var matched = 0
-  for at, cause in trouble.causes {
-    invariant 0 <= matched <= @causes.size
-    invariant every size in 0..=@causes.size {
-      appear_in_order(@causes[..size], trouble.causes[..at]) == (size <= matched)
-    }
-
-    if @causes.get(matched) == cause { matched += 1 }
-  }
-
-  matched == @causes.size
 }

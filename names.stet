@@ -14,3 +14,5 @@ pub fn Names.index_of(edit self, name: Str) -> Size {
   @indexes[name] = index
   index
 }
+
+pub fn Names.find(self, name: Str) -> Size? { @indexes.get(name) }

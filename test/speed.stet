@@ -200,6 +200,15 @@ fn race_extremes() {
     if failed.size == 8 and faults.should_fail("commit") { return "{failed}" }
     if failed.size >= 11 { "{failed[..11]}" } else { none }
   })
+
+  race_losses("a run lacks the cause in the middle of thousands", 18, (edit faults) => {
+    failed = failed_among(edit faults, tries[..18])
+    if failed.size == 5 and faults.should_fail("commit") and faults.should_fail(failed[0]) {
+      return "{failed}"
+    }
+
+    if failed.size >= 9 { "{failed[..9]}" } else { none }
+  })
 }
 
 fn main() {

@@ -1,5 +1,6 @@
 // Compares gather with a slow model, on generated tests with generated symptoms and operations.
 import fault_explorer { Finding, Run, Schedule, Step, Summary, gather, replay }
+import random
 import ./model { Limit, Program, fault_count }
 
 type Word = red | green
@@ -120,4 +121,32 @@ test "no failing run is left out, no trouble is told twice, and each example rep
       other.symptom == finding.symptom and appear_in_order(other.causes, finding.causes)
     }) == 1
   }
+}
+
+// The programs above make only a few findings. Here the runs fail at random, so dozens of findings
+// of several sizes have one symptom, and many runs fit more than one.
+test "each run joins the oldest of many findings that fit it" (seed: u32) {
+  var rng = random.new(seed)
+  names = [2, 4, 1000][rng.below(3)]
+  marks = List.filled_by(11, _ => "write {rng.below(names)}")
+  fewest = 1 + rng.below(3)
+  rarity = 1 + rng.below(8)
+
+  var model = List<(List<Text>, Int)>()
+  summary = gather(
+    4,
+    (edit faults) => marks.filter(mark => faults.should_fail(mark)),
+    causes => {
+      if causes.size < fewest or rng.below(rarity) > 0 { return none }
+      if model.find_where(finding => appear_in_order(finding.0, causes)) is some(oldest) {
+        model[oldest].1 += 1
+      } else {
+        model.push((causes, 1))
+      }
+
+      "lost"
+    },
+  )
+
+  expect summary.findings.map(finding => (finding.causes, Int(finding.runs))) == model
 }
