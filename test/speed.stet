@@ -1,130 +1,30 @@
 // Times `gather` where many findings have one symptom. Each search is held against a quick twin
 // with as many runs, so that the machine's speed doesn't matter.
-import fault_explorer { Faults, Summary, gather }
+import fault_explorer { Faults, gather }
 import random
 
-data WrongAnswer { search: Text }
-data TooSlow { search: Text, took: Duration, twin_took: Duration }
+fn numbered(name: Str, count: Size) -> List<Text> { List.filled_by(count, at => "{name} {at}") }
 
-fn time_of<E>(work: fn() fails E) -> Duration fails E {
-  start = Clock.monotonic()
-  work()
-  Clock.monotonic() - start
-}
-
-// Other scripts run beside this one and can slow either side, so a search gets three tries.
-fn race<E>(name: Str, search: fn() fails E, twin: fn() fails E) fails E | TooSlow {
-  for attempt in 1..=3 {
-    twin_took = time_of(twin)
-    took = time_of(search)
-    Console.print("{name}: {took}, and {twin_took} for its twin")
-    if took <= twin_took * 5 { return }
-    if attempt == 3 { fail TooSlow { search: name, took, twin_took } }
-  }
-}
-
-fn check(summary: Summary<List<Text>>, beginning: Str) {
-  if not "{summary}".starts_with(beginning) { fail WrongAnswer { search: beginning } }
-}
+const disks: List<Text> = ["north", "south", "east", "west"]
+const stripes = List.filled_by(24, at => disks[at % 4])
+const blocks = numbered("write block", 300)
+const tries = numbered("try", 1000)
+const commits = numbered("commit", 10)
 
 fn failed_among(edit faults: Faults, marks: [Text]) -> List<Text> {
-  var failed = List<Text>()
-  for mark in marks {
-    if faults.should_fail(mark) { failed.push(mark) }
-  }
-
-  failed
+  marks.filter(mark => faults.should_fail(mark))
 }
 
-// Stops at the first mark that passes.
-fn retry(edit faults: Faults, marks: [Text]) -> List<Text> {
-  copy marks[..marks.find_where(mark => not faults.should_fail(mark)) else marks.size]
+fn first_to_pass(edit faults: Faults, marks: [Text]) -> Int? {
+  marks.find_where(mark => not faults.should_fail(mark))
 }
 
-fn lost_after(count: Size, failed: [Text]) -> Text? {
-  if failed.size >= count { "lost" } else { none }
+// A verdict has what tells the run's loss from others, or none if nothing was lost.
+type Loss = List<Text>
+
+fn lost_after(count: Size, failed: [Text]) -> Loss? {
+  if failed.size >= count { copy failed[..count] } else { none }
 }
-
-const disks_report = """
-  536155 runs, 346104 failed, 16264 findings, complete
-    lost: 330 runs, after !north, !south, !east, !west, !north, !south, !east
-      !north > !south > !east > !west > !north > !south > !east > west > north > south > east > west > any
-  """
-
-fn race_disks() {
-  disks: List<Text> = ["north", "south", "east", "west"]
-  marks = List.filled_by(24, at => disks[at % 4])
-  race(
-    "four disks",
-    () => check(
-      gather(7, (edit faults) => failed_among(edit faults, marks), failed => lost_after(7, failed)),
-      disks_report,
-    ),
-    () => check(
-      gather(
-        7,
-        (edit faults) => failed_among(edit faults, marks),
-        failed => "{try lost_after(7, failed)} {failed}",
-      ),
-      disks_report.lines()[0],
-    ),
-  )
-}
-
-const replica_report = """
-  45152 runs, 44850 failed, 44850 findings, complete
-    lost: 1 run, after !open primary, !write block 0, !write block 1
-  """
-
-fn mirror(edit faults: Faults, marks: [Text]) -> List<Text> {
-  if faults.should_fail("open primary") { failed_among(edit faults, marks) } else { [] }
-}
-
-fn race_replica() {
-  marks = numbered("write block", 300)
-  race(
-    "a replica",
-    () => check(
-      gather(3, (edit faults) => mirror(edit faults, marks), failed => lost_after(2, failed)),
-      replica_report,
-    ),
-    () => check(
-      gather(2, (edit faults) => failed_among(edit faults, marks), failed => lost_after(2, failed)),
-      "45151 runs, 44850 failed, 44850 findings, complete",
-    ),
-  )
-}
-
-fn race_retries() {
-  marks = numbered("try", 1000)
-  race(
-    "a thousand retries",
-    () => check(
-      gather(1000, (edit faults) => retry(edit faults, marks), failed => lost_after(500, failed)),
-      "1001 runs, 501 failed, 1 finding, complete",
-    ),
-    () => check(
-      gather(
-        1000,
-        (edit faults) => retry(edit faults, marks),
-        failed => "{try lost_after(500, failed)} {failed.size}",
-      ),
-      "1001 runs, 501 failed, 501 findings, complete",
-    ),
-  )
-}
-
-// The test returns what it lost, if anything. The search calls every loss "lost", and its twin
-// tells them apart.
-fn race_losses(name: Str, max_faults: Size, test: readonly fn(edit Faults) -> Text?) {
-  race(
-    name,
-    () => { _ = gather(max_faults, test, loss => loss.map(_ => "lost")) },
-    () => { _ = gather(max_faults, test, loss => loss) },
-  )
-}
-
-fn numbered(name: Str, count: Size) -> List<Text> { List.filled_by(count, at => "{name} {at}") }
 
 // A test that loses data if all of its opens fail, then enough of its writes, and then all of its
 // commits. So its findings can have their first causes in common, or their last, or a few names
@@ -155,67 +55,159 @@ fn Shape.rough_steps(self) -> Int {
   combinations * (@commits + 1) * (@opens + @writes + @commits)
 }
 
-fn race_shape(shape: Shape) {
-  opens = numbered("open", shape.opens)
-  writes = List.filled_by(shape.writes, at => "write {at % shape.names}")
-  commits = numbered("commit", shape.commits)
-  most = shape.enough + shape.spare
-  race_losses("{shape}", opens.size + most + commits.size, (edit faults) => {
-    if not opens.all(mark => faults.should_fail(mark)) { return none }
-    var failed = List<Text>()
-    for mark in writes {
-      if failed.size < most and faults.should_fail(mark) { failed.push(mark) }
-    }
+fn Shape.run(self, edit faults: Faults) -> Loss? {
+  if first_to_pass(edit faults, tries[..@opens]) is not none { return none }
+  var failed = List<Text>()
+  for at in 0..@writes {
+    mark = blocks[at % @names]
+    if failed.size < @enough + @spare and faults.should_fail(mark) { failed.push(mark) }
+  }
 
-    if failed.size < shape.enough { return none }
-    if commits.all(mark => faults.should_fail(mark)) { "{failed[..shape.enough]}" } else { none }
-  })
+  loss = try lost_after(@enough, failed)
+  if first_to_pass(edit faults, commits[..@commits]) is none { loss } else { none }
 }
 
-// These are too lopsided to be drawn.
-fn race_extremes() {
-  tries = numbered("try", 1000)
-  race_losses("a finding after each of many retries", 1001, (edit faults) => {
-    passed = try tries.find_where(mark => not faults.should_fail(mark))
-    if faults.should_fail("confirm {passed}") { "{passed}" } else { none }
-  })
+// The tests are cases and not closures, since gather is proved anew for each closure that it's
+// given.
+type Test =
+  | drawn(Shape)
+  | four_disks
+  | replica
+  | replica_without_primary
+  | retries
+  | finding_after_each_retry
+  | nearly_all_fail
+  | fits_thousands
+  | lacks_last_cause
+  | lacks_middle_cause
 
-  race_losses("nearly every mark fails", 150, (edit faults) => {
-    var passed = List<Int>()
-    for at, mark in tries[..150] {
-      if not faults.should_fail(mark) { passed.push(at) }
-      if passed.size > 2 { return none }
+fn Test.run(self, edit faults: Faults) -> Loss? {
+  match self {
+    :drawn(shape) => shape.run(edit faults)
+    :four_disks => lost_after(7, failed_among(edit faults, stripes))
+    :replica => {
+      if not faults.should_fail("open primary") { return none }
+      lost_after(2, failed_among(edit faults, blocks))
     }
-
-    "{passed}"
-  })
-
-  race_losses("a run fits thousands of findings", 16, (edit faults) => {
-    failed = failed_among(edit faults, tries[..16])
-    if failed.size >= 8 { "{failed[..8]}" } else { none }
-  })
-
-  race_losses("a run has all but the last cause of thousands", 17, (edit faults) => {
-    failed = failed_among(edit faults, tries[..16])
-    if failed.size == 8 and faults.should_fail("commit") { return "{failed}" }
-    if failed.size >= 11 { "{failed[..11]}" } else { none }
-  })
-
-  race_losses("a run lacks the cause in the middle of thousands", 18, (edit faults) => {
-    failed = failed_among(edit faults, tries[..18])
-    if failed.size == 5 and faults.should_fail("commit") and faults.should_fail(failed[0]) {
-      return "{failed}"
+    :replica_without_primary => lost_after(2, failed_among(edit faults, blocks))
+    :retries => {
+      failed = first_to_pass(edit faults, tries) else tries.size
+      if failed >= 500 { ["{failed}"] } else { none }
     }
+    :finding_after_each_retry => {
+      passed = try first_to_pass(edit faults, tries)
+      lost_after(1, failed_among(edit faults, ["confirm {passed}"]))
+    }
+    :nearly_all_fail => {
+      var passed = List<Text>()
+      for mark in blocks[..150] {
+        if not faults.should_fail(mark) { passed.push(mark) }
+        if passed.size > 2 { return none }
+      }
 
-    if failed.size >= 9 { "{failed[..9]}" } else { none }
-  })
+      passed
+    }
+    :fits_thousands => lost_after(8, failed_among(edit faults, blocks[..16]))
+    :lacks_last_cause => {
+      failed = failed_among(edit faults, blocks[..16])
+      if failed.size == 8 and faults.should_fail("commit") {
+        failed
+      } else {
+        lost_after(11, failed)
+      }
+    }
+    :lacks_middle_cause => {
+      failed = failed_among(edit faults, blocks[..18])
+      is_torn = failed.size == 5 and faults.should_fail("commit") and faults.should_fail(failed[0])
+      if is_torn { failed } else { lost_after(9, failed) }
+    }
+  }
 }
+
+data WrongAnswer { test: Test }
+data TooSlow { test: Test, took: Duration, twin_took: Duration }
+
+// Every loss has the symptom "lost", unless the search tells them apart.
+data Search { test: Test, max_faults: Size, report_begins: Text = "", tells_apart: Bool = false }
+
+fn Search.time(self) -> Duration {
+  start = Clock.monotonic()
+  summary = gather(
+    @max_faults,
+    (edit faults) => @test.run(edit faults),
+    verdict => verdict.map(loss => if @tells_apart { "lost {loss}" } else { "lost" }),
+  )
+
+  took = Clock.monotonic() - start
+  if summary.passed() or not "{summary}".starts_with(@report_begins) {
+    fail WrongAnswer { test: @test }
+  }
+
+  took
+}
+
+fn Search.twin(self, report_begins: Str = "") -> Search {
+  Search { ..self, report_begins, tells_apart: true }
+}
+
+// Other scripts run beside this one and can slow either side, so a search gets three tries.
+fn race(search: Search, twin: Search) {
+  for attempt in 1..=3 {
+    twin_took = twin.time()
+    took = search.time()
+    Console.print("{search.test}: {took}, and {twin_took} for its twin")
+    if took <= twin_took * 5 { return }
+    if attempt == 3 { fail TooSlow { test: search.test, took, twin_took } }
+  }
+}
+
+fn race_own_twin(test: Test, max_faults: Size) {
+  search = Search { test, max_faults }
+  race(search, search.twin())
+}
+
+const disks_report = """
+  536155 runs, 346104 failed, 16264 findings, complete
+    lost: 330 runs, after !north, !south, !east, !west, !north, !south, !east
+      !north > !south > !east > !west > !north > !south > !east > west > north > south > east > west > any
+  """
+
+const replica_report = """
+  45152 runs, 44850 failed, 44850 findings, complete
+    lost: 1 run, after !open primary, !write block 0, !write block 1
+  """
 
 fn main() {
+  striped = Search { test: :four_disks, max_faults: 7, report_begins: disks_report }
+  race(striped, striped.twin(disks_report.lines()[0]))
+
+  race(
+    Search { test: :replica, max_faults: 3, report_begins: replica_report },
+    Search {
+      test: :replica_without_primary,
+      max_faults: 2,
+      report_begins: "45151 runs, 44850 failed, 44850 findings, complete",
+    },
+  )
+
+  retried = Search {
+    test: :retries,
+    max_faults: 1000,
+    report_begins: "1001 runs, 501 failed, 1 finding, complete",
+  }
+
+  race(retried, retried.twin("1001 runs, 501 failed, 501 findings, complete"))
+
   var rng = random.new(1)
-  for _ in 0..24 { race_shape(Shape.draw(edit rng)) }
-  race_extremes()
-  race_retries()
-  race_replica()
-  race_disks()
+  for _ in 0..24 {
+    shape = Shape.draw(edit rng)
+    race_own_twin(:drawn(shape), shape.opens + shape.enough + shape.spare + shape.commits)
+  }
+
+  // These are too lopsided to be drawn.
+  race_own_twin(:finding_after_each_retry, 1001)
+  race_own_twin(:nearly_all_fail, 150)
+  race_own_twin(:fits_thousands, 16)
+  race_own_twin(:lacks_last_cause, 17)
+  race_own_twin(:lacks_middle_cause, 18)
 }
