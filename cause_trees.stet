@@ -5,6 +5,9 @@
 // branches off an older one at the first cause where they differ. So the causes that findings begin
 // with are matched once for them all, and a run that can't match them skips the whole branch. So
 // does one that lacks a later cause that the whole branch shares.
+import ./finding_rules { appear_in_order }
+
+part proofs/cause_trees
 
 type Node {
   causes: List<Size>,
@@ -16,10 +19,23 @@ type Node {
 
   // Its children, by the position where they differ from it, and then by their cause there.
   branches: Map<Size, Map<Size, Size>> = Map(),
+
+  symptom: ProofOnly<Text>,
+  parent: ProofOnly<Size?>,
 }
 
-fn Node.new(causes: [Size], depth: Size) -> Node {
-  Node { causes, depth, shared: causes[depth..].reversed() }
+fn Node.new(
+  causes: [Size],
+  depth: Size,
+  symptom: ProofOnly<Text>,
+  parent: ProofOnly<Size?>,
+) -> Node {
+  claim result.causes == causes and result.depth == depth and result.branches.is_empty()
+  claim result.symptom == symptom and result.parent == parent
+  claim depth <= causes.size and every cause in result.shared { causes.has(cause) }
+  claim every cause in causes { result.needs(cause) }
+
+  Node { causes, depth, shared: causes[depth..].reversed(), symptom, parent }
 }
 
 fn Node.child(self, position: Size, cause: Size) -> Size? {
@@ -28,11 +44,41 @@ fn Node.child(self, position: Size, cause: Size) -> Size? {
 
 // Node n is finding n.
 pub type CauseTrees { nodes: List<Node> = [], roots: Map<Text, List<Size>> = Map() }
+  claim are_trees(@nodes)
+  claim are_roots(@roots, @nodes)
+
+// What other modules' claims may read of the findings.
+pub spec fn CauseTrees.count(self) -> Int { @nodes.size }
+pub spec fn CauseTrees.symptom(self, at: Int) -> Text? { (try @nodes.get(at)).symptom }
+
+pub spec fn CauseTrees.causes(self, at: Int) -> [Size] {
+  if @nodes.get(at) is some(node) { node.causes } else { [] }
+}
+
+// Whether these are the older findings, and then one more.
+pub spec fn CauseTrees.extends(self, older: CauseTrees, symptom: Str, causes: [Size]) -> Bool {
+  @count() == older.count() + 1
+    and @symptom(older.count()) == symptom
+    and @causes(older.count()) == causes
+    and @keeps(older)
+}
+
+pub spec fn CauseTrees.keeps(self, older: CauseTrees) -> Bool {
+  every at in 0..older.count() {
+    @symptom(at) == older.symptom(at) and @causes(at) == older.causes(at)
+  }
+}
+
+pub spec fn CauseTrees.fits(self, at: Int, symptom: Str, causes: [Size]) -> Bool {
+  @symptom(at) == symptom and appear_in_order(@causes(at), causes)
+}
 
 pub fn CauseTrees.new() -> CauseTrees { CauseTrees {} }
 
 // Adds the next finding, which has to differ from all the others.
 pub fn CauseTrees.add(edit self, symptom: Str, causes: [Size]) {
+  claim @extends(old self, symptom, causes)
+
   // Runs come with the fewest faults first, so a symptom's older trees never grow again.
   root = @roots.get(symptom)?.last() else return @plant(symptom, causes)
   if @nodes[root].causes.size != causes.size { return @plant(symptom, causes) }
@@ -40,6 +86,9 @@ pub fn CauseTrees.add(edit self, symptom: Str, causes: [Size]) {
   present = Set.of(causes)
   var at = root
   loop {
+    invariant @count() == (old self).count() and @keeps(old self)
+    invariant belongs_below(@nodes, at, causes) and @symptom(at) == symptom
+
     @keep_shared(at, present)
     position = @nodes[at].first_difference(causes)
     at = @nodes[at].child(position, causes[position]) else return @attach(at, position, causes)
@@ -47,21 +96,43 @@ pub fn CauseTrees.add(edit self, symptom: Str, causes: [Size]) {
 }
 
 fn CauseTrees.plant(edit self, symptom: Str, causes: [Size]) {
+  claim @extends(old self, symptom, causes)
+
   @roots.get_or_insert(symptom, []).push(@nodes.size)
-  @nodes.push(Node.new(causes, 0))
+  @nodes.push(Node.new(causes, 0, proof_only(symptom), proof_only(none)))
 }
 
 fn CauseTrees.attach(edit self, parent: Size, position: Size, causes: [Size]) {
+  proved require parent < @nodes.size and @nodes[parent].could_branch(position, causes)
+  proved require @nodes[parent].child(position, causes[position]) is none
+  proved require every cause in @nodes[parent].shared { causes.has(cause) }
+  claim @extends(old self, (old @nodes)[parent].symptom, causes)
+
   added = @nodes.size
   @nodes[parent].branches.get_or_insert(position, Map())[causes[position]] = added
-  @nodes.push(Node.new(causes, position + 1))
+  @nodes.push(Node.new(causes, position + 1, @nodes[parent].symptom, proof_only(parent)))
 }
 
 fn CauseTrees.keep_shared(edit self, at: Size, present: Set<Size>) {
+  proved require at < @nodes.size
+  proved require if @nodes[at].parent is some(parent) {
+    every cause in @nodes[parent].shared { present.has(cause) }
+  }
+
+  claim identical(@nodes, (old @nodes).with_item_at(at, Node {
+    ..(old @nodes)[at],
+    shared: @nodes[at].shared,
+  }))
+
+  claim every cause in @nodes[at].shared { present.has(cause) }
+
   @nodes[at].shared.retain(cause => present.has(cause))
 }
 
 fn Node.first_difference(self, causes: [Size]) -> Size {
+  claim @depth <= result < @causes.size
+    and every at in @depth..result { causes.get(at) == @causes[at] }
+
   for position in @depth..@causes.size {
     if @causes[position] != causes[position] { return position }
   }
@@ -71,30 +142,82 @@ fn Node.first_difference(self, causes: [Size]) -> Size {
 
 // Tries the nodes oldest first, so the first that fits is the answer.
 pub fn CauseTrees.oldest_fit(self, symptom: Str, causes: [Size]) -> Size? {
+  claim if result is some(oldest) { @fits(oldest, symptom, causes) }
+  claim every at in 0..(result else @count()) { not @fits(at, symptom, causes) }
+
+  proof if not @roots.has(symptom) { skips_no_fit(self, 0, @nodes.size, symptom, causes) }
+  roots = try @roots.get(symptom)
   var pending = Pending {}
-  for root in try @roots.get(symptom) { pending.add(Visit { node: root, used: 0 }) }
+  for done, root in roots {
+    invariant every visit in pending.all() { is_sound(@nodes, visit, symptom, causes) }
+    invariant every at in 0..done { pending.has(roots[at]) }
+
+    pending.add(Visit { node: root, used: 0 })
+  }
 
   present = Set.of(causes)
+  spec var tried = 0
   while pending.take_oldest() is some(visit) {
+    invariant every each in pending.all() { is_sound(@nodes, each, symptom, causes) }
+    invariant tried >= 0 and every at in 0..tried { not @fits(at, symptom, causes) }
+    invariant every at in 0..@nodes.size {
+      if is_next(@nodes, at, tried, symptom, causes) { pending.has(at) }
+    }
+
+    proof skips_no_fit(self, tried, visit.node, symptom, causes)
+    prove every at in tried..visit.node { not @nodes[at].is_promising(symptom, causes) } by {
+      skips_no_promising_node(@nodes, tried, at, symptom, causes)
+    }
+
     node = @nodes[visit.node]
     if node.shared.all(cause => present.has(cause))
         and node.follow(causes, visit.used, edit pending) {
       return visit.node
     }
+
+    prove every at in 0..@nodes.size {
+      if @nodes[at].parent is some(above)
+          and tried <= above <= visit.node
+          and @nodes[at].is_promising(symptom, causes) {
+        pending.has(at)
+      }
+    } by {
+      queues_promising_child(@nodes, at, pending, symptom, causes)
+    }
+
+    spec tried = max(tried, visit.node + 1)
   }
 
+  proof skips_no_fit(self, tried, @nodes.size, symptom, causes)
   none
 }
 
 // Matches the rest of the node's causes, each as early as it can, and returns whether they were all
 // there. On the way, it queues the branches that the run could take.
 fn Node.follow(self, causes: [Size], start: Size, edit pending: Pending) -> Bool {
+  proved require @depth <= @causes.size and first_appear_by(@causes[..@depth], causes, start)
+  claim result == appear_in_order(@causes, causes)
+  claim pending.keeps(old pending)
+  claim every visit in pending.all() { (old pending).all().has(visit) or @leads_to(visit, causes) }
+  claim @has_queued(pending, causes, @causes.size)
+
   spare = causes.size - @causes.size
+  proof stays_out_of_reach(@causes, causes, @depth)
   if start > @depth + spare { return false }
   var used = start
   for position in @depth..@causes.size {
+    invariant used <= position + spare and first_appear_by(@causes[..position], causes, used)
+    invariant pending.keeps(old pending)
+    invariant every visit in pending.all() {
+      (old pending).all().has(visit) or @leads_to(visit, causes)
+    }
+
+    invariant @has_queued(pending, causes, position)
+
     // A later match would leave too few of the run's causes for the rest.
     choices = causes[used..position + spare + 1]
+    proof matches_among_choices(@causes, causes, position, used, choices)
+    proof stays_out_of_reach(@causes, causes, position + 1)
     if @branches.get(position) is some(children) { pending.add_matches(children, choices, used) }
     skipped = choices.find(@causes[position]) else return false
     used += skipped + 1
@@ -109,22 +232,65 @@ data Visit { node: Size, used: Size }
 fn is_older(a: Visit, b: Visit) -> Bool { a.node < b.node }
 
 type Pending { visits: Heap<Visit> = Heap() }
+  claim is_heap(@visits.items(), is_older)
 
-fn Pending.add(edit self, visit: Visit) { @visits.push(visit, is_older) }
+fn Pending.add(edit self, visit: Visit) {
+  claim @keeps(old self) and @has(visit.node)
+  claim every each in @all() { each == visit or (old self).all().has(each) }
 
-fn Pending.take_oldest(edit self) -> Visit? { @visits.pop(is_older) }
+  @visits.push(visit, is_older)
+}
+
+fn Pending.take_oldest(edit self) -> Visit? {
+  claim every each in @all() { (old self).all().has(each) }
+  claim if result is some(visit) { (old self).all().has(visit) }
+  claim every node: Int {
+    if (old self).has(node) {
+      result is some(visit) and (node == visit.node or node > visit.node and @has(node))
+    }
+  }
+
+  @visits.pop(is_older)
+}
 
 // With more than this many, it's quicker to look up each choice than to scan them for each child.
 const few_children = 8
 
 // Adds each child whose cause is among the choices, which come after `used` of the run's causes.
 fn Pending.add_matches(edit self, children: Map<Size, Size>, choices: [Size], used: Size) {
+  claim @keeps(old self)
+  claim every visit in @all() {
+    (old self).all().has(visit) or is_match(visit, children, choices, used)
+  }
+
+  claim every cause in choices {
+    if children.get(cause) is some(child) { @has(child) }
+  }
+
   if children.size <= few_children {
     for cause, child in children {
+      invariant @keeps(old self)
+      invariant every visit in @all() {
+        (old self).all().has(visit) or is_match(visit, children, choices, used)
+      }
+
+      invariant every each in choices {
+        if children.get(each) is some(node) { _rest.has(each) or @has(node) }
+      }
+
       if choices.find(cause) is some(at) { @add(Visit { node: child, used: used + at + 1 }) }
     }
   } else {
     for at, cause in choices {
+      invariant @keeps(old self)
+      invariant every visit in @all() {
+        (old self).all().has(visit) or is_match(visit, children, choices, used)
+      }
+
+      invariant every done in 0..at {
+        if children.get(choices[done]) is some(node) { @has(node) }
+      }
+
       if children.get(cause) is some(child) and choices.find(cause) == at {
         @add(Visit { node: child, used: used + at + 1 })
       }

@@ -8,7 +8,7 @@ import ./schedule { Step }
 part proofs/findings
 
 // Whether leaving out some of the many gives the few.
-pub spec fn appear_in_order(few: [Text], many: [Text]) -> Bool {
+pub spec fn appear_in_order<Cause: Exact + Equal>(few: [Cause], many: [Cause]) -> Bool {
   claim if result { few.size < many.size or few == many }
   claim if result {
     every cause in few { many.has(cause) }

@@ -1,7 +1,7 @@
 // Gathers failing runs into findings, and keeps only the first run of each.
 import ./faults { Run }
 import ./finding_index { FindingIndex }
-import ./finding_rules { keeps_homes }
+import ./finding_rules { keeps_homes, trouble_of }
 import ./schedule { Step }
 
 // What went wrong in a run. The causes are the operations of its faults, in order, with repeats.
@@ -27,6 +27,7 @@ pub type Findings<Verdict: Owned> {
   claim @paths.size == @troubles.size
   claim finding_rules.count_each_failure_once(@list, @troubles)
   claim finding_rules.begin_with_examples(@list, @troubles, @paths)
+  claim @index.troubles == @list.map(finding => trouble_of(finding))
 
 pub fn Findings.new() -> Findings<Verdict> { Findings {} }
 
@@ -46,7 +47,7 @@ pub fn Findings.record(edit self, diagnosis: Trouble?, take run: Run<Verdict>) {
 
   spec path = run.schedule.steps
   if diagnosis is some(trouble) {
-    if @index.oldest_fit(trouble) is some(oldest) {
+    if @oldest_fit(trouble) is some(oldest) {
       @list[oldest].runs += 1
     } else {
       @index.add(trouble)
@@ -62,4 +63,10 @@ pub fn Findings.record(edit self, diagnosis: Trouble?, take run: Run<Verdict>) {
   proof keeps_homes(old @list, @list, @troubles, diagnosis)
   @paths = proof_only(@paths + [path])
   @troubles = proof_only(@troubles + [diagnosis])
+}
+
+fn Findings.oldest_fit(self, trouble: Trouble) -> Size? {
+  claim result == finding_rules.home_of(@list, trouble)
+
+  @index.oldest_fit(trouble)
 }

@@ -2,6 +2,7 @@
 
 pub type Names { pub readonly texts: List<Text> = [], indexes: Map<Text, Size> = Map() }
   claim every name, index in @indexes { @texts.get(index) == name }
+  claim every index, name in @texts { @indexes.get(name) == index }
 
 pub fn Names.new() -> Names { Names {} }
 
