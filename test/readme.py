@@ -1,0 +1,41 @@
+#!/usr/bin/env python3
+"""Runs README.md's programs as they're shown, and then with the troubles that a user may meet."""
+import pathlib
+import re
+import subprocess
+import tempfile
+
+readme = pathlib.Path("README.md").read_text(encoding="utf-8")
+
+# Each program, and the output that's shown after it.
+examples = re.findall(r"```stet\n([^`]*fn main[^`]*)```\n```text\n([^`]*)```", readme)
+assert len(examples) == readme.count("fn main"), "a program isn't followed by its output"
+
+
+def stet(command, source):
+    """Returns the exit status and the standard output. Any errors go to our own."""
+    pathlib.Path("tmp").mkdir(exist_ok=True)
+    with tempfile.TemporaryDirectory(dir="tmp", prefix="readme_") as folder:
+        path = pathlib.Path(folder, "example.stet")
+        path.write_text(source.replace("local/fault_explorer", "fault_explorer"), encoding="utf-8")
+        ended = subprocess.run(["stet", command, path], stdout=subprocess.PIPE, text=True)
+    return ended.returncode, ended.stdout
+
+
+def expect(actual, wanted):
+    assert actual == wanted, f"wanted {wanted!r}, but got {actual!r}"
+
+
+# Each of them finds a failure.
+for program, output in examples:
+    expect(stet("run", program), (1, output))
+
+with_deadline = [example for example in examples if "within(10s" in example[0]]
+assert with_deadline, "README.md doesn't show how to set a deadline"
+[(timed_program, timed_output)] = with_deadline
+expect(timed_output.splitlines()[0], "3 runs, 1 failed, complete")
+
+# The search itself passes under the first, and reports nondeterminism under the second.
+for deadline in ["50ms", "300ms"]:
+    hurried = timed_program.replace("within(10s", f"within({deadline}")
+    expect(stet("run", hurried), (1, "the search was cut short\n"))
