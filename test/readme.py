@@ -12,12 +12,14 @@ examples = re.findall(r"```stet\n([^`]*fn main[^`]*)```\n```text\n([^`]*)```", r
 assert len(examples) == readme.count("fn main"), "a program isn't followed by its output"
 
 
-def stet(command, source):
+def stet(command, source, tests=None):
     """Returns the exit status and the standard output. Any errors go to our own."""
     pathlib.Path("tmp").mkdir(exist_ok=True)
     with tempfile.TemporaryDirectory(dir="tmp", prefix="readme_") as folder:
         path = pathlib.Path(folder, "example.stet")
         path.write_text(source.replace("local/fault_explorer", "fault_explorer"), encoding="utf-8")
+        if tests:
+            path.with_suffix(".tests").write_text(tests, encoding="utf-8")
         ended = subprocess.run(["stet", command, path], stdout=subprocess.PIPE, text=True)
     return ended.returncode, ended.stdout
 
@@ -39,3 +41,28 @@ expect(timed_output.splitlines()[0], "3 runs, 1 failed, complete")
 for deadline in ["50ms", "300ms"]:
     hurried = timed_program.replace("within(10s", f"within({deadline}")
     expect(stet("run", hurried), (1, "the search was cut short\n"))
+
+# Time is simulated in a test, so this can interrupt the program at every moment of its 400 ms.
+interruptions = """
+import system { FakeStdout }
+
+test "a search that's interrupted at any moment says so" {
+  ms = each(0..=420)
+  is_canceled = each(false, true)
+  var stdout = FakeStdout.new()
+  status = with Console = edit stdout {
+    if is_canceled {
+      tasks.cancel_when(() => example(), () => { _ = tasks.sleep(Duration.from_ms(ms)) })
+    } else {
+      tasks.limit_waits(Duration.from_ms(ms), () => example())
+    }
+  }
+
+  is_cut = stdout.out.utf8_lossy().trim() == "the search was cut short"
+  is_whole = stdout.out.starts_with("3 runs, 1 failed, complete")
+  expect status == 1
+  expect (is_cut and ms <= 400) or (is_whole and ms >= 400)
+}
+"""
+status, output = stet("test", timed_program.replace("fn main", "fn example"), interruptions)
+assert status == 0, output
