@@ -32,6 +32,8 @@
 ## Other rules
 - A replay checks its whole path, unless `through_last_fault` relaxes it.
 - Nondeterminism ends the search at once, with no report.
+- A search doesn't notice a deadline or a cancel, since the package asks for no access. So rules 1
+  and 5 take a test whose waits were cut short for a nondeterministic one.
 - No combination is rerun to check it.
 - There's no default budget.
 - Among combinations with as many faults, the one whose faults come earliest runs first.

@@ -154,6 +154,58 @@ To get a whole schedule, print it by itself, as in `"{report.failures[0].schedul
   keeps its whole path, at about 70 bytes a step, and `max_failures` bounds those. So does each
   finding's example, and `max_findings` bounds those.
 
+## Setting a deadline
+**Once a deadline or a cancel has cut a search or a replay short, neither its answer nor its report
+of nondeterminism can be trusted.** Your test's waits then end early, so it takes other paths, and
+the explorer has no access that would tell it why. A broken test may give "0 failed, complete", and
+a deterministic one may be blamed.
+
+So set a deadline with `tasks.within`, and only believe a result that's `:whole`. Catch
+`Nondeterminism` *inside* the deadline, since a failure passes through `within` with no word of
+whether it was cut short. The same goes for `gather` and `replay`.
+
+```stet
+import tasks
+import local/fault_explorer { Faults, explore }
+
+type Outcome = saved | gave_up | lost
+
+fn save(edit faults: Faults) -> Outcome {
+  if not faults.should_fail("write") { return :saved }
+  if tasks.sleep(200ms) is not :woke { return :gave_up }
+  if faults.should_fail("retry") { :lost } else { :saved }
+}
+
+data Answer { text: Text, has_passed: Bool }
+
+fn search() -> Answer {
+  report = explore(2, save, outcome => outcome == :lost) catch problem {
+    return Answer { text: "{problem}", has_passed: false }
+  }
+
+  Answer { text: "{report}", has_passed: report.passed() }
+}
+
+fn main() -> u8 {
+  :whole(answer) = tasks.within(10s, () => search()) else {
+    Console.print("the search was cut short")
+    return 1
+  }
+
+  Console.print(answer.text)
+  if answer.has_passed { 0 } else { 1 }
+}
+```
+```text
+3 runs, 1 failed, complete
+  lost: !write > !retry > end
+```
+With `50ms` or `300ms` in place of `10s`, it prints "the search was cut short", and doesn't pass.
+`within` also notices a cancel or a caller's deadline, so use it with `forever` if you only have
+those. Don't use `tasks.limit_waits`, which doesn't say that it cut anything short.
+
+A deadline only ends waits, and doesn't stop the runs. To bound those, set `max_runs`.
+
 ## Lending the Faults to a fake
 ```stet
 type FakeDrive { faults: Faults }
