@@ -66,3 +66,28 @@ test "a search that's interrupted at any moment says so" {
 """
 status, output = stet("test", timed_program.replace("fn main", "fn example"), interruptions)
 assert status == 0, output
+
+# This test strays after more steps than a log would keep. Its verdict is never a failure.
+straying_test = """
+fn stray(edit faults: Faults, edit runs: Int) -> VERDICT {
+  for block in 0..100 { _ = faults.should_fail("write block {block}") }
+  _ = faults.should_fail(if runs == 0 { "commit" } else { "abort" })
+  runs += 1
+  VERDICT.all[0]
+}
+"""
+whole_message = (
+    "nondeterminism at step 101: expected the mark 'commit', but found the mark 'abort', "
+    + "while following "
+    + "".join(f"write block {block} > " for block in range(100))
+    + "!commit > any\n"
+)
+for program, _ in examples:
+    name, verdict = re.search(r"fn (\w+)\(edit faults: Faults\) -> (\w+)", program).groups()
+    changed, count = re.subn(
+        rf"(\w+ = (?:explore|gather)\(\s*)\d+(,\s+){name},",
+        r"var runs = 0\n  \g<1>1\2(edit faults) => stray(edit faults, edit runs),",
+        program,
+    )
+    expect(count, 1)
+    expect(stet("run", changed + straying_test.replace("VERDICT", verdict)), (1, whole_message))
