@@ -91,3 +91,14 @@ for program, _ in examples:
     )
     expect(count, 1)
     expect(stet("run", changed + straying_test.replace("VERDICT", verdict)), (1, whole_message))
+
+# A failure that leaves main is logged, and so cut. This only compiles if none can, from any call.
+strict_main = """
+fn without_failing(program: fn() -> u8) -> u8 { program() }
+
+fn main() -> u8 { without_failing(() => example()) }
+"""
+demo = pathlib.Path("demo/main.stet").read_text(encoding="utf-8")
+for program in [program for program, _ in examples] + [demo]:
+    status, output = stet("check", program.replace("fn main", "fn example") + strict_main)
+    assert status == 0, output
