@@ -16,13 +16,22 @@ fn book(edit faults: Faults) -> Outcome {
   if faults.should_fail("refund") { :money_lost } else { :refunded }
 }
 
-fn main() -> u8 {
+fn search() -> Bool {
   report = explore(2, book, outcome => outcome == :money_lost, max_runs: 10_000, max_failures: 10)
   Console.print("{report}")
 
   schedule = Schedule.parse("charge > !ticket > !refund > end") else panic("not a schedule")
   Console.print("replayed: {replay(schedule, book)}")
-  if report.passed() { 0 } else { 1 }
+  report.passed()
+}
+
+fn main() -> u8 {
+  has_passed = search() catch problem {
+    Console.print("{problem}")
+    return 1
+  }
+
+  if has_passed { 0 } else { 1 }
 }
 ```
 ```text
@@ -30,6 +39,10 @@ fn main() -> u8 {
   money_lost: charge > !ticket > !refund > end
 replayed: money_lost
 ```
+A search or a replay fails with `Nondeterminism` if the test strays. The programs here catch that,
+print it and exit with 1. If it left `main` it would be logged, and a log cuts text at 1,000 bytes,
+so a long schedule would lose its end and couldn't be replayed.
+
 demo/main.stet is a longer example, with a retry, a budget and a fix.
 
 | Call | What it does |
@@ -70,7 +83,7 @@ fn put_twice(edit faults: Faults) -> Damage {
   damage
 }
 
-fn main() -> u8 {
+fn search() -> Bool {
   summary = gather(
     3,
     put_twice,
@@ -81,7 +94,16 @@ fn main() -> u8 {
   )
 
   Console.print("{summary}")
-  if summary.passed() { 0 } else { 1 }
+  summary.passed()
+}
+
+fn main() -> u8 {
+  has_passed = search() catch problem {
+    Console.print("{problem}")
+    return 1
+  }
+
+  if has_passed { 0 } else { 1 }
 }
 ```
 ```text
@@ -131,7 +153,8 @@ fault.** If one comes after step 12, the line goes on through the last of them, 
 its run. If that's the run's last step, the line is whole, and finishes with `end`.
 
 To get a whole schedule, print it by itself, as in `"{report.failures[0].schedule}"` or
-`"{summary.findings[0].example.schedule}"`. The one in a message about nondeterminism is whole too.
+`"{summary.findings[0].example.schedule}"`. The one in a message about nondeterminism is whole too,
+if you print the message and don't let it be logged.
 
 ## Writing a test
 - **Build fresh state inside the test,** and catch your own failures there to make them a verdict.

@@ -55,7 +55,7 @@ fn try_booking(edit faults: Faults, version: Version) -> Verdict {
 
 fn is_unfair(verdict: Verdict) -> Bool { verdict != :fair }
 
-fn main() {
+fn compare_versions() {
   report = explore(3, (edit faults) => try_booking(edit faults, :first), is_unfair)
   Console.print("First version: {report}")
 
@@ -69,4 +69,14 @@ fn main() {
 
   fixed = explore(3, (edit faults) => try_booking(edit faults, :fixed), is_unfair)
   Console.print("Fixed version: {fixed}")
+}
+
+fn main() -> u8 {
+  // If nondeterminism left main it would be logged, and a long schedule would lose its end.
+  compare_versions() catch problem {
+    Console.print("{problem}")
+    return 1
+  }
+
+  0
 }
