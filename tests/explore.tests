@@ -142,3 +142,19 @@ test "the count of runs has no commas, and only one run is singular" {
     == "11481 runs, 0 failed, complete"
   expect "{explore(0, book, _ => false)}" == "1 run, 0 failed, complete"
 }
+
+fn compare_rows(edit faults: Faults, difference: Str) -> Text {
+  if not faults.should_fail("open") and faults.should_fail("write") { difference } else { "same" }
+}
+
+test "a verdict's line breaks are escaped in the report, and nowhere else" {
+  (difference, written) = each(
+    ("rows differ\n  want: 1\n  got: 2\n", "rows differ%0A  want: 1%0A  got: 2%0A"),
+    ("100% café", "100% café"),
+  )
+
+  report =
+    explore(1, (edit faults) => compare_rows(edit faults, difference), verdict => verdict != "same")
+  expect "{report}" == "3 runs, 1 failed, complete\n  {written}: open > !write > end"
+  expect report.failures[0].verdict == difference
+}
