@@ -158,3 +158,29 @@ test "a verdict's line breaks are escaped in the report, and nowhere else" {
   expect "{report}" == "3 runs, 1 failed, complete\n  {written}: open > !write > end"
   expect report.failures[0].verdict == difference
 }
+
+type Control = u8 where it < 32
+
+test "each failure takes one line, whatever its verdict and marks" (
+  parts: List<(Text, Control, Text)>,
+) {
+  texts = parts.map(((before, control, after)) => "{before}{Char(control)}{after}")
+  report = explore(
+    1,
+    (edit faults) => texts.filter(mark => faults.should_fail(mark)).join(""),
+    verdict => not verdict.is_empty(),
+  )
+
+  printed = "{report}"
+  lines = printed.lines()
+  expect lines.size == 1 + texts.size and printed.bytes.count(c => c < ' ') == texts.size
+  expect report.failures.map(run => run.verdict) == texts
+  for at, text in texts {
+    var written = copy text
+    for code in 0..32 {
+      written = written.replace("{Char(u8(code))}", "%{code.hex(2).upper_ascii()}")
+    }
+
+    expect lines[at + 1].starts_with("  {written}: ")
+  }
+}
