@@ -28,6 +28,8 @@
 11. Each finding's example replays with that symptom, and no run in the finding has fewer faults.
 12. The steps that a report shows are the first steps of that run, in order, and the line only
     finishes with `end` if none was left out.
+13. `explore`'s report has one line for its counts and exactly one for each failure, whatever the
+    verdicts are.
 
 ## Other rules
 - A replay checks its whole path, unless `through_last_fault` relaxes it.

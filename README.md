@@ -51,6 +51,7 @@ demo/main.stet is a longer example, with a retry, a budget and a fix.
 | `explore(max_faults, test, is_failure)` | Runs the search, fewest faults first. `max_runs` and `max_failures` are optional budgets. |
 | `report.passed()` | True only if the search was complete and found no failure. |
 | `report.failures` | Each failing run's `verdict` and `schedule`, simplest first. |
+| `"{report}"` | One line for the counts, and exactly one for each failure. There, a verdict's characters below the space are written `%XX`, such as `%0A` for a line feed, and all others as they are. |
 | `report.coverage` | `:complete`, or `:incomplete(n)` if a budget left something untried. Every combination of fewer than `n` faults has then run. |
 | `gather(max_faults, test, symptom_of)` | The same search, which tells each trouble once. See the next section. |
 | `replay(schedule, test)` | Runs the test once under a schedule, and returns its verdict. |
@@ -315,7 +316,8 @@ or enables a disabled one.
   run time too. A test that swaps its Faults with another search's isn't caught.
 
 ## What's only tested
-- Reports and errors print the right thing, including each shortened schedule.
+- Reports and errors print the right thing, including each shortened schedule, and just one line for
+  each of `explore`'s failures.
 - `summary.failed_runs()` adds up the findings' counts.
 - `Schedule.parse` ignores a line break after the text. It refuses text that a log has shortened,
   that has a broken escape, or whose marks hold an unescaped `!`, `>` or line break.

@@ -42,7 +42,11 @@ pub fn Report.passed(self) -> Bool {
 pub Report<Verdict: Owned + Shown> is Shown {
   fn text(self) -> Text {
     var text = "{count_of(@runs, "run")}, {@failures.size} failed, {describe(@coverage)}"
-    for run in @failures { text.add("\n  {run.verdict}: {run.schedule.shortened()}") }
+    for run in @failures {
+      verdict = on_one_line("{run.verdict}")
+      text.add("\n  {verdict}: {run.schedule.shortened()}")
+    }
+
     text
   }
 }
