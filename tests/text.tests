@@ -1,4 +1,4 @@
-import fault_explorer { Nondeterminism, Schedule }
+import fault_explorer { Faults, Nondeterminism, Schedule, replay }
 import ./helpers { fault, pass }
 
 test "a schedule prints as one line" {
@@ -48,6 +48,37 @@ test "an indent is no part of a schedule" {
   expect Schedule.parse("  end") == Schedule { steps: [] }
   expect Schedule.parse("  !charge > end") == Schedule { steps: [fault("charge")] }
   expect Schedule.parse(each("  charge > !ticket", "  ")) is none
+}
+
+fn book(edit faults: Faults) -> Text {
+  if faults.should_fail("charge") { return "declined" }
+  if not faults.should_fail("ticket") { return "booked" }
+  if faults.should_fail("refund") { "money_lost" } else { "refunded" }
+}
+
+test "no-break spaces and byte order marks around a schedule are ignored" {
+  (before, after) =
+    each(("\u{feff}", ""), ("\u{a0}\u{a0}", ""), ("\u{feff}\u{a0} \t", ""), ("", "\u{a0}\n"))
+  expect replay(try Schedule.parse("{before}charge > ticket > end{after}"), book) == "booked"
+  expect replay(try Schedule.parse("\u{a0}!charge > end"), book) == "declined"
+  expect Schedule.parse(each("\u{a0}charge > ticket", "\u{a0}")) is none
+}
+
+test "they're part of a mark if they're escaped, or inside the line" {
+  (blank, escaped) = each(("\u{a0}", "%C2%A0"), ("\u{feff}", "%EF%BB%BF"))
+  schedule = Schedule { steps: [pass("{blank}a")] }
+  expect "{schedule}" == "{escaped}a > end"
+  expect Schedule.parse("{schedule}") == schedule
+    and Schedule.parse("{blank}{schedule}") == schedule
+  expect Schedule.parse("a > {blank}b > end") == Schedule { steps: [pass("a"), pass("{blank}b")] }
+}
+
+test "other invisible characters aren't ignored, and nor is a second copy of the line" {
+  blank = each("\u{85}", "\u{ad}", "\u{2003}", "\u{200b}", "\u{202f}", "\u{3000}")
+  expect Schedule.parse("{blank}a > end") == Schedule { steps: [pass("{blank}a")] }
+  expect Schedule.parse("a > end{blank}") is none
+  expect Schedule.parse(each("\u{b}a > end", "a > end\u{b}")) is none
+  expect Schedule.parse("a > enda > end") == Schedule { steps: [pass("a"), pass("enda")] }
 }
 
 test "a first mark that's empty or begins with a space is written so that an indent can't hide it" {
