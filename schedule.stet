@@ -188,16 +188,37 @@ spec fn first_word_of(step: Step) -> [u8] {
   if word[0] == ' ' { "%20".bytes + word[1..] } else { word }
 }
 
-// Whether the text's first bytes are all spaces, tabs and line breaks.
-spec fn is_indented_by(text: [u8], indent: Int) -> Bool {
-  0 <= indent <= text.size and every at in 0..indent { text[at] is ' ' | '\t' | '\n' | '\r' }
+// Whether the byte belongs to a space, a tab, a line break, a form feed, a no-break space or a byte
+// order mark.
+spec fn is_ignored(text: [u8], at: Int) -> Bool {
+  text.get(at) is some(' ' | '\t' | '\n' | '\r' | 12)
+    or has_no_break_space(text, at)
+    or has_no_break_space(text, at - 1)
+    or has_byte_order_mark(text, at)
+    or has_byte_order_mark(text, at - 1)
+    or has_byte_order_mark(text, at - 2)
 }
 
-// Reads what a schedule prints, however it's indented, or returns none if the text isn't a
-// schedule.
+spec fn has_no_break_space(text: [u8], at: Int) -> Bool {
+  text.get(at) == 0xC2 and text.get(at + 1) == 0xA0
+}
+
+spec fn has_byte_order_mark(text: [u8], at: Int) -> Bool {
+  text.get(at) == 0xEF and text.get(at + 1) == 0xBB and text.get(at + 2) == 0xBF
+}
+
+// Whether the text only has ignored characters before the start, and from the end on.
+spec fn has_margins(text: [u8], start: Int, end: Int) -> Bool {
+  0 <= start <= end <= text.size
+    and (every at in 0..start { is_ignored(text, at) })
+    and every at in end..text.size { is_ignored(text, at) }
+}
+
+// Reads what a schedule prints, or returns none if the text isn't a schedule. ASCII whitespace,
+// no-break spaces and byte order marks are ignored before and after the line.
 pub fn Schedule.parse(text: Str) -> Schedule? {
-  claim every schedule: Schedule, indent: Int {
-    if is_indented_by(text, indent) and text.bytes[indent..] == schedule.spelling() {
+  claim every schedule: Schedule, start: Int, end: Int {
+    if has_margins(text, start, end) and text.bytes[start..end] == schedule.spelling() {
       result == schedule
     }
   } by {
@@ -206,10 +227,10 @@ pub fn Schedule.parse(text: Str) -> Schedule? {
   }
 
   // Text that has lost its end is never read as some other schedule.
-  claim every schedule: Schedule, indent: Int {
-    if is_indented_by(text, indent)
-        and text.bytes[indent..].is_prefix_of(schedule.spelling())
-        and text.bytes[indent..] != schedule.spelling() {
+  claim every schedule: Schedule, start: Int, end: Int {
+    if has_margins(text, start, end)
+        and text.bytes[start..end].is_prefix_of(schedule.spelling())
+        and text.bytes[start..end] != schedule.spelling() {
       result is none
     }
   } by {

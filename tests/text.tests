@@ -148,6 +148,38 @@ test "an indented schedule reads back, unless it's cut" (indent: List<Piece>, sc
   for size in 0..text.size { expect Schedule.parse(text[..size]) is none }
 }
 
+table Ignored     | text: Str {
+  space           | " "
+  tab             | "\t"
+  line_feed       | "\n"
+  form_feed       | "\u{c}"
+  carriage_return | "\r"
+  no_break_space  | "\u{a0}"
+  byte_order_mark | "\u{feff}"
+}
+
+data Margins { before: List<Ignored>, after: List<Ignored> }
+
+fn Margins.around(self, line: Str) -> Text {
+  @before.map(ignored => ignored.text).join("")
+    + line
+    + @after.map(ignored => ignored.text).join("")
+}
+
+test "a schedule reads back between any ignored characters, unless it's cut" (
+  margins: Margins,
+  schedule: Schedule,
+) {
+  line = "{schedule}"
+  expect Schedule.parse(margins.around(line)) == schedule
+  for size in 0..line.size { expect Schedule.parse(margins.around(line[..size])) is none }
+}
+
+test "any text means the same between any ignored characters" (margins: Margins, typed: Text) {
+  text = typed + each(" > end", " > any", "")
+  expect Schedule.parse(margins.around(text)) == Schedule.parse(text)
+}
+
 test "text that's cut inside a mark that begins like an ending isn't a schedule" {
   mark = each("end transaction", "any replica")
   text = "{Schedule { steps: [pass("begin"), pass(mark), fault("sync")] }}"
