@@ -20,8 +20,8 @@
    left untried.
 7. If I only lend by `lend()`, no mark that my test visits on either side goes unexplored in
    silence: it's on the run's path, or the run panics.
-8. A schedule's text means the same however it's indented, and is still refused if it has lost its
-   end.
+8. A schedule's text means the same whichever of the ignored characters surround it, so a printed
+   one reads back as itself. It's still refused if it has lost its end.
 9. `gather` counts every failing run in exactly one finding, which has its symptom and whose causes
    appear in order among its own. No other run is counted.
 10. No finding's causes appear in order among those of another with the same symptom.

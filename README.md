@@ -55,7 +55,7 @@ demo/main.stet is a longer example, with a retry, a budget and a fix.
 | `report.coverage` | `:complete`, or `:incomplete(n)` if a budget left something untried. Every combination of fewer than `n` faults has then run. |
 | `gather(max_faults, test, symptom_of)` | The same search, which tells each trouble once. See the next section. |
 | `replay(schedule, test)` | Runs the test once under a schedule, and returns its verdict. |
-| `"{schedule}"`, `Schedule.parse(text)` | Write a schedule as one line, and read it back. `!` marks a fault. Spaces, tabs and line breaks around the line are ignored. |
+| `"{schedule}"`, `Schedule.parse(text)` | Write a schedule as one line, and read it back. `!` marks a fault. Spaces, tabs, line breaks, form feeds, no-break spaces (U+00A0) and byte order marks (U+FEFF) are ignored before and after the line, in any mix. |
 | `schedule.through_last_fault()` | The same faults, with any path allowed after the last. Use it to try a fix. |
 | `faults.schedule()` | The schedule of the run in progress. A panic or a hang ends the whole search, so print this at the top of a test to learn which run did it. |
 | `faults.lend()`, `faults.take_back(edit lent)` | Hand the Faults to a fake, and get it back. |
@@ -170,6 +170,11 @@ if you print the message and don't let it be logged.
 - **Copy a schedule without its verdict.** A `money_lost: ` in front can't be told from part of the
   first mark, so the replay reports nondeterminism at step 1. If that step is a fault, the text is
   refused.
+- **Copy a schedule once, and with no other invisible characters.** One that isn't ignored, such as
+  a zero-width space, is read as part of a mark. So is a no-break space or a byte order mark that's
+  inside the line, or escaped. A line that's pasted twice may be read as one longer schedule, with a
+  mark like `endcharge`. Unless the text is refused, the replay then reports nondeterminism, and
+  its message shows the odd mark.
 - **Cost.** With n operations and a limit of k, there are about n^k / k! runs. The explorer adds
   some 15 ns to each visit.
 - **Set both budgets on a large search.** The explorer keeps about 24 bytes for each combination
@@ -298,8 +303,8 @@ that any side visits is on the run's path, or the run panics. None of those call
 or enables a disabled one.
 
 **Of schedules:**
-- Each reads back from its text, however that's indented, and the text is refused if any of its end
-  is missing. Both are proved for text with nothing after it, not even a line break.
+- Each reads back from its text, and the text is refused if any of its end is missing. Both hold
+  whichever of the ignored characters come before and after it.
 - `through_last_fault` keeps just the steps up to the last fault.
 - A schedule that's shortened for a report has just its run's first 12 steps, or all up to its last
   fault if that comes later. It finishes with `end` exactly if no step was left out.
@@ -319,11 +324,11 @@ or enables a disabled one.
 - Reports and errors print the right thing, including each shortened schedule, and just one line for
   each of `explore`'s failures.
 - `summary.failed_runs()` adds up the findings' counts.
-- `Schedule.parse` ignores a line break after the text. It refuses text that a log has shortened,
-  that has a broken escape, or whose marks hold an unescaped `!`, `>` or line break.
+- `Schedule.parse` refuses text that a log has shortened, that has a broken escape, or whose marks
+  hold an unescaped `!`, `>` or line break.
 - `gather` makes exactly the runs that `explore` does. Each is proved to keep the rules of order
   above, but no proof compares the two.
-- Text that was typed by hand means the same however it's indented.
+- Text that was typed by hand means the same whichever of the ignored characters surround it.
 - `faults.schedule()` replays the run in progress, and `Faults.disabled()` never fails.
 - Each misuse of a loan panics with its own message, and a proper loan or a disabled one doesn't.
 

@@ -235,10 +235,10 @@ pub fn Schedule.parse(text: Str) -> Schedule? {
     }
   } by {
     begins_without_a_space(schedule)
-    cut_text_has_no_ending(schedule, text.trim().bytes)
+    cut_text_has_no_ending(schedule, without_margins(text).bytes)
   }
 
-  var words = text.trim().split_text(separator), steps = List<Step>()
+  var words = without_margins(text).split_text(separator), steps = List<Step>()
   ending = try words.pop()
   if ending != closed_ending and ending != open_ending { return none }
   if words.first() == empty_first_word { words[0] = "" }
@@ -252,6 +252,55 @@ pub fn Schedule.parse(text: Str) -> Schedule? {
   }
 
   Schedule { steps, is_open: ending == open_ending }
+}
+
+// A web page may indent with no-break spaces, and a file may begin with a byte order mark.
+const ignored: List<Text> = [" ", "\t", "\n", "\r", "\u{c}", "\u{a0}", "\u{feff}"]
+
+fn without_margins(text: Str) -> Str {
+  claim every start: Int, end: Int {
+    if has_margins(text, start, end) and (start == end or is_visible(text, start)) {
+      result.bytes.is_prefix_of(text.bytes[start..end])
+        and if is_visible(text, end - 1) { result.bytes == text.bytes[start..end] }
+    }
+  }
+
+  var first = 0, last = text.size
+  while size_ignored_from(text, first) is some(size) {
+    invariant has_margins(text, first, text.size) and text.is_boundary(first)
+
+    first += size
+  }
+
+  while last > first and size_ignored_before(text, last) is some(size) {
+    invariant has_margins(text, first, last) and text.is_boundary(last)
+
+    last -= size
+  }
+
+  text[first..last]
+}
+
+fn size_ignored_from(text: Str, at: Size) -> Size? {
+  claim if result is some(size) {
+    text.is_boundary(at + size) and every each in at..at + size { is_ignored(text, each) }
+  } else {
+    not is_ignored(text, at)
+  }
+
+  rest = text[at..]
+  ignored.first_where(blank => rest.starts_with(blank))?.size
+}
+
+fn size_ignored_before(text: Str, at: Size) -> Size? {
+  claim if result is some(size) {
+    text.is_boundary(at - size) and every each in at - size..at { is_ignored(text, each) }
+  } else {
+    not is_ignored(text, at - 1)
+  }
+
+  rest = text[..at]
+  ignored.first_where(blank => rest.ends_with(blank))?.size
 }
 
 // A mark only has one of these unescaped if the text was wrapped, joined to another line or

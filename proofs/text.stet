@@ -21,9 +21,9 @@ proof fn first_word_reads_back(step: Step) {
   word_reads_back(step)
 }
 
-proof fn begins_without_a_space(schedule: Schedule) {
-  claim schedule.spelling().size > 0 and schedule.spelling()[0] > ' '
-}
+spec fn is_visible(text: [u8], at: Int) -> Bool { text.get(at) is some('!'..='~') }
+
+proof fn begins_without_a_space(schedule: Schedule) { claim is_visible(schedule.spelling(), 0) }
 
 proof fn splits_after_word(word: [u8], rest: [u8]) {
   require not word.has('>'), rest.is_empty() or rest[0] < 128
