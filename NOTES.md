@@ -1,10 +1,7 @@
 # Notes
 
 ## Open questions
-- Should a report cut a schedule at 12 steps even if a fault comes later? "Shorter schedules in the
-  printed reports" asks for 12, but nothing fails after an `any`, so that line would replay another
-  run, which may well pass. That breaks rules 4 and 11, so for now the line goes on through its last
-  fault, and can still be long. If it has to be short, it needs an ending that `parse` refuses.
+None.
 
 ## Rules that must always hold
 1. If I'm told that the search is complete, every combination of faults that my test can reach
@@ -19,7 +16,8 @@
 6. The search never goes over my budget, and says that it's incomplete exactly when something was
    left untried.
 7. If I only lend by `lend()`, no mark that my test visits on either side goes unexplored in
-   silence: it's on the run's path, or the run panics.
+   silence: it's on the run's path, or the run panics. The exception is taking back a loan that
+   belongs to another run, which is a swap between runs, and isn't caught.
 8. A schedule's text means the same whichever of the ignored characters surround it, so a printed
    one reads back as itself. It's still refused if it has lost its end.
 9. `gather` counts every failing run in exactly one finding, which has its symptom and whose causes
@@ -45,7 +43,7 @@
   name match its schedule.
 - `take_back` panics unless it's called on a stand-in, with the Faults that's lent out. So it does
   for a second return, or a fake that has lent the Faults on or never had it. If both sides are
-  disabled, it does nothing.
+  disabled, it does nothing. It can't tell another run's loan from its own, and accepts it.
 - A schedule's text finishes with `end`, or with `any` if any path may follow. Text with neither is
   refused. Characters outside printable ASCII, and those of the format or of string literals, are
   written as `%XX`. So is the first letter of a step that would begin with `end` or `any`.

@@ -254,6 +254,9 @@ if you visit a mark on it, lend it, or end the test with it in place of your Fau
 the mark under `stet test` and `stet run`. An optimized build hides a panic's values, and only gives
 the call stack.
 
+**Only take back your own run's loan.** Taking back one that belongs to another run, such as a
+replay inside your test, is a swap between runs. It isn't caught, and a broken test may then pass.
+
 Lending a `Faults.disabled()` leaves both sides disabled, so none of this panics in production.
 tests/carrying.tests has a fake that provides a port.
 
@@ -298,9 +301,9 @@ for any deterministic test, and the other for a test that may do something else 
 - Even a search that ends in nondeterminism or a panic never starts a run past `max_runs`, or with a
   schedule of more faults than the limit.
 
-**Of lending:** in any order of `lend`, `take_back` and marks, among any number of fakes, every mark
-that any side visits is on the run's path, or the run panics. None of those calls disables a Faults,
-or enables a disabled one.
+**Of lending:** in any order of `lend`, `take_back` and marks, among any number of one run's fakes,
+every mark that any side visits is on the run's path, or the run panics. None of those calls
+disables a Faults, or enables a disabled one.
 
 **Of schedules:**
 - Each reads back from its text, and the text is refused if any of its end is missing. Both hold
@@ -318,7 +321,8 @@ or enables a disabled one.
   is only tested.
 - Nothing proves that your test is deterministic. That's checked at run time, and only as far as
   "Writing a test" says. That it didn't leave a disabled Faults in place of its own is checked at
-  run time too. A test that swaps its Faults with another search's isn't caught.
+  run time too. A test that swaps its Faults with another run's isn't caught, even if it does so by
+  `take_back`.
 
 ## What's only tested
 - Reports and errors print the right thing, including each shortened schedule, and just one line for
@@ -330,7 +334,11 @@ or enables a disabled one.
   above, but no proof compares the two.
 - Text that was typed by hand means the same whichever of the ignored characters surround it.
 - `faults.schedule()` replays the run in progress, and `Faults.disabled()` never fails.
+- The programs above run as shown, and print a message about nondeterminism whole. The one with a
+  deadline never passes a search that was cut short.
 - Each misuse of a loan panics with its own message, and a proper loan or a disabled one doesn't.
 
 Both searches are also compared with slow models on generated tests, including ones that change
-between runs, and test/large.stet runs large ones. The times and sizes above were measured by hand.
+between runs, and test/large.stet runs large ones. test/speed.stet checks that findings with one
+symptom take at most five times as long as with one each. The other times and sizes above were
+measured by hand.
