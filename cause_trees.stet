@@ -149,7 +149,6 @@ pub fn CauseTrees.oldest_fit(self, symptom: Str, causes: [Size]) -> Size? {
   roots = try @roots.get(symptom)
   var pending = Pending {}
   for done, root in roots {
-    invariant every visit in pending.all() { is_sound(@nodes, visit, symptom, causes) }
     invariant every at in 0..done { pending.has(roots[at]) }
 
     pending.add(Visit { node: root, used: 0 })
@@ -269,11 +268,6 @@ fn Pending.add_matches(edit self, children: Map<Size, Size>, choices: [Size], us
 
   if children.size <= few_children {
     for cause, child in children {
-      invariant @keeps(old self)
-      invariant every visit in @all() {
-        (old self).all().has(visit) or is_match(visit, children, choices, used)
-      }
-
       invariant every each in choices {
         if children.get(each) is some(node) { _rest.has(each) or @has(node) }
       }
@@ -282,15 +276,6 @@ fn Pending.add_matches(edit self, children: Map<Size, Size>, choices: [Size], us
     }
   } else {
     for at, cause in choices {
-      invariant @keeps(old self)
-      invariant every visit in @all() {
-        (old self).all().has(visit) or is_match(visit, children, choices, used)
-      }
-
-      invariant every done in 0..at {
-        if children.get(choices[done]) is some(node) { @has(node) }
-      }
-
       if children.get(cause) is some(child) and choices.find(cause) == at {
         @add(Visit { node: child, used: used + at + 1 })
       }

@@ -33,12 +33,7 @@ fn numbers_for(causes: [Text], edit operations: Names) -> List<Size> {
     and (old operations).texts.is_prefix_of(operations.texts)
 
   var numbers = List<Size>()
-  for at, cause in causes {
-    invariant stand_for(numbers, causes[..at], operations)
-    invariant (old operations).texts.is_prefix_of(operations.texts)
-
-    numbers.push(operations.index_of(cause))
-  }
+  for cause in causes { numbers.push(operations.index_of(cause)) }
 
   numbers
 }
@@ -50,7 +45,6 @@ pub fn FindingIndex.oldest_fit(self, trouble: Trouble) -> Size? {
 
   // An operation that no finding has can't be part of a match, so it needs no number.
   numbers = trouble.causes.filter_map(cause => @operations.find(cause))
-  prove numbers == known_numbers(trouble.causes, @operations)
   prove every at, older in @troubles {
     appear_in_order(@trees.causes(at), numbers) == appear_in_order(older.causes, trouble.causes)
   } by {

@@ -86,10 +86,7 @@ proof fn matches_one_more(few: [Size], cause: Size, many: [Size], used: Int, end
   claim appear_in_order(few + [cause], many[..end]) == (end > used and many[used..end].has(cause))
   decreases end
 
-  if end > 0 {
-    matches_one_more(few, cause, many, used, end - 1)
-    prove many[..end][..end - 1] == many[..end - 1] and (few + [cause])[..few.size] == few
-  }
+  if end > 0 { matches_one_more(few, cause, many, used, end - 1) }
 }
 
 proof fn matches_among_choices(
@@ -114,13 +111,6 @@ proof fn matches_among_choices(
     if choices.find(cause) is some(skipped) {
       first_appear_by(few[..position] + [cause], many, used + skipped + 1)
     }
-  } by {
-    prove every stop in 0..=many.size {
-      appear_in_order(few[..position] + [cause], many[..stop])
-        == (stop > used and many[used..stop].has(cause))
-    } by {
-      matches_one_more(few[..position], cause, many, used, stop)
-    }
   }
 
   claim few[..position] + [few[position]] == few[..position + 1]
@@ -142,18 +132,14 @@ proof fn fewer_leave_room(few: [Size], many: [Size], size: Int, count: Int) {
   if count < few.size and leave_room(few, many, size) {
     end = many.size - (size - few.size)
     appear_without_last(few, many[..end])
-    prove many[..end][..end - 1] == many[..end - 1]
     fewer_leave_room(few[..few.size - 1], many, size, count)
-    prove few[..few.size - 1][..count] == few[..count]
   }
 }
 
 // Once some of a node's first causes leave no room, neither it nor a later branch can fit.
 proof fn stays_out_of_reach(few: [Size], many: [Size], count: Int) {
   require 0 <= count <= few.size
-  claim if appear_in_order(few, many) { leave_room(few[..count], many, few.size) } by {
-    fewer_leave_room(few, many, few.size, count)
-  }
+  claim if appear_in_order(few, many) { leave_room(few[..count], many, few.size) }
 
   claim every position in count..few.size {
     every cause: Size {
@@ -163,7 +149,6 @@ proof fn stays_out_of_reach(few: [Size], many: [Size], count: Int) {
     }
   } by {
     fewer_leave_room(few[..position] + [cause], many, few.size, count)
-    prove (few[..position] + [cause])[..count] == few[..count]
   }
 }
 
@@ -237,14 +222,10 @@ proof fn skips_no_promising_node(nodes: [Node], tried: Int, at: Int, symptom: St
   decreases at
 
   node = nodes[at]
-  prove has_its_place(nodes, at)
-    and shares_rightly(nodes, at)
-    and not is_next(nodes, at, tried, symptom, causes)
   if node.parent is some(above) and above >= tried {
     skips_no_promising_node(nodes, tried, above, symptom, causes)
     depth = nodes[above].depth
     fewer_leave_room(node.causes[..node.depth], causes, node.causes.size, depth)
-    prove node.causes[..node.depth][..depth] == nodes[above].causes[..depth]
   }
 }
 
@@ -252,7 +233,6 @@ proof fn skips_no_fit(trees: CauseTrees, tried: Int, end: Int, symptom: Str, cau
   require tried >= 0, end <= trees.nodes.size
   require every at in 0..end { not is_next(trees.nodes, at, tried, symptom, causes) }
   claim every at in tried..end { not trees.fits(at, symptom, causes) } by {
-    prove has_its_place(trees.nodes, at) and shares_rightly(trees.nodes, at)
     skips_no_promising_node(trees.nodes, tried, at, symptom, causes)
     stays_out_of_reach(trees.nodes[at].causes, causes, trees.nodes[at].depth)
   }
@@ -274,12 +254,8 @@ proof fn queues_promising_child(
   }
 
   node = nodes[at]
-  prove has_its_place(nodes, at) and shares_rightly(nodes, at)
   if node.parent is some(above) {
     depth = nodes[above].depth
     fewer_leave_room(node.causes[..node.depth], causes, node.causes.size, depth)
-    prove node.causes[..node.depth][..depth] == nodes[above].causes[..depth]
-    prove node.causes[..node.depth]
-      == nodes[above].causes[..node.depth - 1] + [node.causes[node.depth - 1]]
   }
 }

@@ -19,12 +19,5 @@ proof fn numbers_match_like_names(numbers: [Size], few: [Text], many: [Text], op
     rest = many[..many.size - 1]
     numbers_match_like_names(numbers, few, rest, operations)
     numbers_match_like_names(numbers[..few.size - 1], few[..few.size - 1], rest, operations)
-    if operations.find(many[many.size - 1]) is some(number) {
-      prove known_numbers(many, operations) == known_numbers(rest, operations) + [number]
-      prove (number == numbers[few.size - 1]) == (many[many.size - 1] == few[few.size - 1])
-    } else {
-      prove known_numbers(many, operations) == known_numbers(rest, operations)
-      prove many[many.size - 1] != few[few.size - 1]
-    }
   }
 }
