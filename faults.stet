@@ -64,8 +64,8 @@ pub fn Faults.lend(edit self) -> Faults {
   }
 }
 
-// Takes the Faults back from the fake that holds it, and leaves that fake the stand-in. The loan has
-// to be this run's, since another run's can't be told from it.
+// Takes the Faults back from the fake that holds it, and leaves that fake the stand-in. The loan
+// has to be this run's, since another run's can't be told from it.
 pub fn Faults.take_back(edit self, edit lent: Faults) {
   claim lent.is_disabled() == (old lent).is_disabled()
 
