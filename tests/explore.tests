@@ -74,9 +74,33 @@ test "a schedule that was pasted with its indent replays" {
   expect replay(try Schedule.parse("  !charge > end"), book) == :declined
 }
 
+test "a line that finishes with end is a whole run, and one with any lets the run go on" {
+  expect replay(try Schedule.parse("any"), book) == :booked
+
+  var message = ""
+  _ = replay(try Schedule.parse("charge > end"), book) catch problem { message = "{problem}" }
+  expect message
+    == "nondeterminism at step 2: expected the end of the run, "
+      + "but found the mark 'ticket', while following charge > end"
+}
+
 test "a run that fails is still explored further" {
   report = explore(2, book, _ => true)
   expect report.failures.map(run => run.verdict) == [:booked, :declined, :refunded, :money_lost]
+}
+
+fn search_booking(edit faults: Faults) -> Int {
+  max_faults = if faults.should_fail("outer") { 2 } else { 1 }
+  report = explore(max_faults, book, outcome => outcome == :money_lost) catch _ {
+    panic("the booking is deterministic")
+  }
+
+  report.failures.size
+}
+
+test "a test may run a search of its own" {
+  expect "{explore(1, search_booking, failures => failures != 0)}"
+    == "2 runs, 1 failed, complete\n  1: !outer > end"
 }
 
 test "a mark that changes between runs is nondeterminism" {
@@ -141,6 +165,21 @@ test "the count of runs has no commas, and only one run is singular" {
   expect "{explore(3, (edit faults) => put_many(edit faults, 20), _ => false)}"
     == "11481 runs, 0 failed, complete"
   expect "{explore(0, book, _ => false)}" == "1 run, 0 failed, complete"
+}
+
+test "the number of faults that were left untried keeps its comma" {
+  expect "{explore(2000, retry_until_it_works, _ => false, max_runs: 1000)}"
+    == "1000 runs, 0 failed, incomplete: some combinations of 1,000 faults weren't tried"
+}
+
+test "a verdict that's empty still has its line" {
+  report = explore(
+    1,
+    (edit faults) => if faults.should_fail("a") { "" } else { "fine" },
+    verdict => verdict.is_empty(),
+  )
+
+  expect "{report}" == "2 runs, 1 failed, complete\n  : !a > end"
 }
 
 fn compare_rows(edit faults: Faults, difference: Str) -> Text {

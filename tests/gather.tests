@@ -97,6 +97,17 @@ test "marks with one operation are one cause, and schedules keep their whole nam
   expect examples(summary) == ["!write 1 > write 2 > write 3 > end"]
 }
 
+test "operation_of is only asked about the faults of failing runs, in order" {
+  var asked = List<Text>()
+  summary = gather(3, visit_abc, failed => bad_if(failed[0] and failed[2]), operation_of: mark => {
+    asked.push(mark)
+    mark
+  })
+
+  expect summary.runs == 8 and summary.failed_runs() == 2
+  expect asked == ["a", "c", "a", "b", "c"]
+}
+
 test "a mark that changes is nondeterminism, even if its operation doesn't" {
   var runs = 0
   expect gather(

@@ -120,6 +120,13 @@ test "with disabled faults, none of that code panics or fails" {
   for misuse in Misuse.all { expect misuse.run(edit faults) == :saved }
 }
 
+test "the schedule of disabled faults allows any path, and so does that of their loan" {
+  var faults = Faults.disabled()
+  expect not faults.should_fail("write")
+  lent = faults.lend()
+  expect "{faults.schedule()}" == "any" and "{lent.schedule()}" == "any"
+}
+
 // Whoever holds the Faults makes each move.
 type Move = mark | lend_on | give_back_to(u8)
 type Moves = List<Move> where it.size <= 12

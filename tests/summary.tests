@@ -41,6 +41,16 @@ test "large counts have no commas" {
   expect lines[3] == "  phantom: 780 runs, after !append, !truncate"
 }
 
+fn send_until_it_passes(edit faults: Faults) -> Bool {
+  while faults.should_fail("send") {}
+  true
+}
+
+test "the number of faults that were left untried keeps its comma" {
+  expect "{gather(2000, send_until_it_passes, _ => none, max_runs: 1000)}"
+    == "1000 runs, 0 failed, 0 findings, incomplete: some combinations of 1,000 faults weren't tried"
+}
+
 test "an incomplete search says what it left untried" {
   expect "{gather(3, put_twice, symptom_of, max_findings: 2)}".lines()[0]
     == "6 runs, 3 failed, 2 findings, incomplete: some combinations of 2 faults weren't tried"

@@ -36,6 +36,16 @@ test "a mark that's typed by hand needn't escape what has only one meaning" {
   expect Schedule.parse("!user's 支払い > end") == Schedule { steps: [fault("user's 支払い")] }
 }
 
+test "an escape is read in either case and written in capitals, and a plus is itself" {
+  schedule = try Schedule.parse("caf%c3%a9 > !a+b > end")
+  expect schedule == Schedule { steps: [pass("café"), fault("a+b")] }
+  expect "{schedule}" == "caf%C3%A9 > !a+b > end"
+}
+
+test "what would break a string literal is escaped" {
+  expect "{Schedule { steps: [pass("a\"'`\\\{}")] }}" == "a%22%27%60%5C%7B%7D > end"
+}
+
 test "a schedule may be followed by a line ending" {
   expect Schedule.parse("!ticket > end\n") == Schedule { steps: [fault("ticket")] }
 }
