@@ -6,9 +6,10 @@ pub module
 import ./faults as runner
 import ./finding_rules
 import ./findings as gathering { Findings, Trouble }
+import ./reports
 import ./rules
 import ./schedule as schedules
-import ./search { Search, keeps_the_rules, next_plan_is_untried, straying_is_shown }
+import ./search as searching { Search, keeps_the_rules, next_plan_is_untried, straying_is_shown }
 
 pub type Faults = runner.Faults
 pub type Step = schedules.Step
@@ -16,40 +17,9 @@ pub type Schedule = schedules.Schedule
 pub type Nondeterminism = schedules.Nondeterminism
 pub type Run<Verdict: Owned> = runner.Run<Verdict>
 pub type Finding<Verdict: Owned> = gathering.Finding<Verdict>
-
-// An incomplete search holds the number of faults in the simplest combination that it left untried.
-// Every combination with fewer has run.
-pub type Coverage = complete | incomplete(Size)
-
-fn describe(coverage: Coverage) -> Text {
-  match coverage {
-    :complete => "complete"
-    :incomplete(faults) =>
-      "incomplete: some combinations of {faults.with_noun("fault", "faults")} weren't tried"
-  }
-}
-
-// The failures are in the order that they ran, so the first has the fewest faults.
-pub data Report<Verdict: Owned> { runs: Size, failures: List<Run<Verdict>>, coverage: Coverage }
-
-// A search that a budget cut short hasn't passed, even if it found nothing.
-pub fn Report.passed(self) -> Bool {
-  claim result == (@coverage == :complete and @failures.size == 0)
-
-  @coverage is :complete and @failures.is_empty()
-}
-
-pub Report<Verdict: Owned + Shown> is Shown {
-  fn text(self) -> Text {
-    var text = "{count_of(@runs, "run")}, {@failures.size} failed, {describe(@coverage)}"
-    for run in @failures {
-      verdict = on_one_line("{run.verdict}")
-      text.add("\n  {verdict}: {run.schedule.shortened()}")
-    }
-
-    text
-  }
-}
+pub type Coverage = searching.Coverage
+pub type Report<Verdict: Owned> = reports.Report<Verdict>
+pub type Summary<Verdict: Owned> = reports.Summary<Verdict>
 
 // Runs the test once for each combination of at most max_faults faults that it can reach, starting
 // with those that have the fewest. The test has to be deterministic, and has to finish.
@@ -130,11 +100,7 @@ pub fn explore<Verdict: Owned>(
 
   proof keeps_the_rules(search)
   proof if not search.is_complete() { next_plan_is_untried(search) }
-  Report { runs: search.runs, failures, coverage: coverage_of(search) }
-}
-
-fn coverage_of(search: Search) -> Coverage {
-  if search.is_complete() { :complete } else { :incomplete(search.next_plan().fault_count()) }
+  Report { runs: search.runs, failures, coverage: search.coverage() }
 }
 
 // Claims can't name the calls of a parameter, so is_failure is only ever called through this.
@@ -148,56 +114,6 @@ internal spec fn judgments() -> [Bool] { judge.calls.map(call => call.result els
 // The path that each run's Faults recorded, in order.
 internal spec fn paths_taken() -> [List<Step>] {
   runner.Faults.finish.calls.map(call => call.result else [])
-}
-
-// What `gather` found. The findings are listed oldest first.
-pub data Summary<Verdict: Owned> {
-  runs: Size,
-  findings: List<Finding<Verdict>>,
-  coverage: Coverage,
-}
-
-pub fn Summary.failed_runs(self) -> Int { @findings.sum(finding => finding.runs) }
-
-// A search that a budget cut short hasn't passed, even if it found nothing.
-pub fn Summary.passed(self) -> Bool {
-  claim result == (@coverage == :complete and @findings.size == 0)
-
-  @coverage is :complete and @findings.is_empty()
-}
-
-pub Summary<Verdict: Owned> is Shown {
-  fn text(self) -> Text {
-    var text = "{count_of(@runs, "run")}, {@failed_runs()} failed, "
-    text.add("{count_of(@findings.size, "finding")}, {describe(@coverage)}")
-    for finding in @findings {
-      causes = if finding.causes.is_empty() {
-        "with no faults"
-      } else {
-        "after !" + finding.causes.join(", !")
-      }
-
-      heading = "{finding.symptom}: {count_of(finding.runs, "run")}, {causes}"
-      text.add("\n  {on_one_line(heading)}\n    {finding.example.schedule.shortened()}")
-    }
-
-    text
-  }
-}
-
-// Unlike with_noun, this puts no commas in the number.
-fn count_of(count: Size, noun: Str) -> Text {
-  if count == 1 { "1 {noun}" } else { "{count} {noun}s" }
-}
-
-// percent_encode alone would also escape every character outside ASCII.
-fn on_one_line(text: Str) -> Text {
-  var line = ""
-  for c in text.chars {
-    if c < ' ' { line.add("{c}".percent_encode()) } else { line.push_char(c) }
-  }
-
-  line
 }
 
 // Makes the same runs as `explore`, but tells each trouble once. A run has failed if its verdict
@@ -294,7 +210,7 @@ pub fn gather<Verdict: Owned>(
   proof keeps_the_rules(search)
   proof if not search.is_complete() { next_plan_is_untried(search) }
   proof finding_rules.simplest_come_first(findings.list, findings.troubles, findings.paths)
-  Summary { runs: search.runs, findings: findings.into_list(), coverage: coverage_of(search) }
+  Summary { runs: search.runs, findings: findings.into_list(), coverage: search.coverage() }
 }
 
 // The operation of a mark, unless `gather` is given another way to tell.

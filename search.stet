@@ -10,6 +10,10 @@ import ./schedule { Nondeterminism, Schedule, Step }
 
 part proofs/search, proofs/rules
 
+// An incomplete search holds the number of faults in the simplest combination that it left untried.
+// Every combination with fewer has run.
+pub type Coverage = complete | incomplete(Size)
+
 // The position is the step that fails, and the mark is an index into the search's names.
 type Fork { parent: Size, position: Size, mark: Size }
 
@@ -38,6 +42,10 @@ pub fn Search.new(max_faults: Size, max_runs: Size?) -> Search { Search { max_fa
 pub fn Search.is_complete(self) -> Bool { @runs > @forks.size }
 
 pub fn Search.can_run(self) -> Bool { not @is_complete() and @runs != @max_runs }
+
+pub fn Search.coverage(self) -> Coverage {
+  if @is_complete() { :complete } else { :incomplete(@next_plan().fault_count()) }
+}
 
 // Returns the next run's steps, up to its last fault.
 pub fn Search.next_plan(self) -> Schedule {
