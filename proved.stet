@@ -1,11 +1,11 @@
 // This file is only here for its proofs. A function that takes a test is proved for the tests that
 // the package gives it, so this gives it one that may do anything, and one that's deterministic.
 import ./fault_explorer {
-  Faults, Nondeterminism, Report, Schedule, Step, Summary, explore, gather, replay, paths_taken,
-  judgments, diagnoses,
+  Faults, Nondeterminism, Report, Schedule, Step, Summary, explore, gather, replay,
 }
 import ./finding_rules { appear_in_order }
 import ./findings { Finding, Trouble }
+import ./promises { diagnoses, judgments, paths_taken }
 import ./rules { faults_in }
 
 part proofs/steady
