@@ -141,7 +141,7 @@ fn Node.first_difference(self, causes: [Size]) -> Size {
 }
 
 // Tries the nodes oldest first, so the first that fits is the answer.
-pub fn CauseTrees.oldest_fit(self, symptom: Str, causes: [Size]) -> Size? {
+pub fn CauseTrees.look_up(self, symptom: Str, causes: [Size]) -> Size? {
   claim if result is some(oldest) { @fits(oldest, symptom, causes) }
   claim every at in 0..(result else @count()) { not @fits(at, symptom, causes) }
 

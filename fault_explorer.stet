@@ -6,7 +6,7 @@ pub module
 
 import ./faults as runner
 import ./finding_rules
-import ./findings as gathering { Findings }
+import ./findings { Findings }
 import ./promises {
   awaits_judgment, diagnoses, judgments, may_start, paths_taken, searched_by_the_rules,
 }
@@ -14,6 +14,7 @@ import ./reports
 import ./rules
 import ./schedule as schedules
 import ./search as searching { Search, keeps_the_rules, next_plan_is_untried, straying_is_shown }
+import ./trouble
 import ./verdicts { diagnose, judge }
 
 // What a test carries along, to ask at each mark whether the operation has to fail.
@@ -29,7 +30,7 @@ pub type Nondeterminism = schedules.Nondeterminism
 pub type Report<Verdict: Owned> = reports.Report<Verdict>
 pub type Run<Verdict: Owned> = runner.Run<Verdict>
 pub type Summary<Verdict: Owned> = reports.Summary<Verdict>
-pub type Finding<Verdict: Owned> = gathering.Finding<Verdict>
+pub type Finding<Verdict: Owned> = trouble.Finding<Verdict>
 pub type Coverage = searching.Coverage
 
 // Runs the test once for each combination of at most max_faults faults that it can reach, starting

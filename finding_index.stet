@@ -1,9 +1,9 @@
 // Looks up the oldest finding that fits a run. It gives the trees a number for each operation,
 // which is much quicker to compare than its name.
 import ./cause_trees { CauseTrees }
-import ./finding_rules { appear_in_order }
-import ./findings { Trouble }
+import ./finding_rules { appear_in_order, fits }
 import ./names { Names }
+import ./trouble { Trouble }
 
 part proofs/numbering
 
@@ -38,10 +38,9 @@ fn numbers_for(causes: [Text], edit operations: Names) -> List<Size> {
   numbers
 }
 
+// Returns the position of the finding that a run with this trouble should join, if there is one.
 pub fn FindingIndex.oldest_fit(self, trouble: Trouble) -> Size? {
-  claim result == @troubles.find_where(older => {
-    older.symptom == trouble.symptom and appear_in_order(older.causes, trouble.causes)
-  })
+  claim result == @troubles.find_where(older => fits(older, trouble))
 
   // An operation that no finding has can't be part of a match, so it needs no number.
   numbers = trouble.causes.filter_map(cause => @operations.find(cause))
@@ -51,5 +50,5 @@ pub fn FindingIndex.oldest_fit(self, trouble: Trouble) -> Size? {
     numbers_match_like_names(@trees.causes(at), older.causes, trouble.causes, @operations)
   }
 
-  @trees.oldest_fit(trouble.symptom, numbers)
+  @trees.look_up(trouble.symptom, numbers)
 }

@@ -1,9 +1,9 @@
 // What `gather` promises about its findings. These definitions are only for claims, and know
 // nothing of how a finding is looked up. A search's troubles have one item for each run, which is
 // none if that run was fine.
-import ./findings { Finding, Trouble }
 import ./rules { faults_in }
 import ./schedule { Step }
+import ./trouble { Finding, Trouble }
 
 part proofs/findings
 
@@ -22,8 +22,9 @@ pub spec fn appear_in_order<Cause: Exact + Equal>(few: [Cause], many: [Cause]) -
     or (wanted == last and appear_in_order(few[..few.size - 1], many[..many.size - 1]))
 }
 
-pub spec fn fits<Verdict: Owned>(finding: Finding<Verdict>, trouble: Trouble) -> Bool {
-  finding.symptom == trouble.symptom and appear_in_order(finding.causes, trouble.causes)
+// Whether a run with this trouble may join a finding that began with the older one.
+pub spec fn fits(older: Trouble, trouble: Trouble) -> Bool {
+  older.symptom == trouble.symptom and appear_in_order(older.causes, trouble.causes)
 }
 
 pub spec fn trouble_of<Verdict: Owned>(finding: Finding<Verdict>) -> Trouble {
@@ -33,7 +34,7 @@ pub spec fn trouble_of<Verdict: Owned>(finding: Finding<Verdict>) -> Trouble {
 // The position of the finding that a run belongs in, which is the oldest that fits.
 pub spec fn home_of<Verdict: Owned>(findings: [Finding<Verdict>], trouble: Trouble?) -> Int? {
   failure = try trouble
-  findings.find_where(finding => fits(finding, failure))
+  findings.find_where(finding => fits(trouble_of(finding), failure))
 }
 
 pub spec fn homes_of<Verdict: Owned>(findings: [Finding<Verdict>], troubles: [Trouble?]) -> [Int?] {
@@ -72,7 +73,7 @@ pub spec fn begin_with_examples<Verdict: Owned>(
 pub spec fn tell_nothing_twice<Verdict: Owned>(findings: [Finding<Verdict>]) -> Bool {
   every at in 0..findings.size {
     every other in 0..findings.size {
-      other == at or not fits(findings[other], trouble_of(findings[at]))
+      other == at or not fits(trouble_of(findings[other]), trouble_of(findings[at]))
     }
   }
 }

@@ -3,17 +3,7 @@ import ./faults { Run }
 import ./finding_index { FindingIndex }
 import ./finding_rules { keeps_homes, trouble_of }
 import ./schedule { Step }
-
-// What went wrong in a run. The causes are the operations of its faults, in order, with repeats.
-pub data Trouble { symptom: Text, causes: List<Text> }
-
-// The symptom and the causes are the example's, which is the first of the runs that are counted.
-pub data Finding<Verdict: Owned> {
-  symptom: Text,
-  causes: List<Text>,
-  runs: Size,
-  example: Run<Verdict>,
-}
+import ./trouble { Finding, Trouble }
 
 // The list has the oldest finding first.
 pub type Findings<Verdict: Owned> {
@@ -47,7 +37,7 @@ pub fn Findings.record(edit self, diagnosis: Trouble?, take run: Run<Verdict>) {
 
   spec path = run.schedule.steps
   if diagnosis is some(trouble) {
-    if @oldest_fit(trouble) is some(oldest) {
+    if @index.oldest_fit(trouble) is some(oldest) {
       @list[oldest].runs += 1
     } else {
       @index.add(trouble)
@@ -63,10 +53,4 @@ pub fn Findings.record(edit self, diagnosis: Trouble?, take run: Run<Verdict>) {
   proof keeps_homes(old @list, @list, @troubles, diagnosis)
   @paths = proof_only(@paths + [path])
   @troubles = proof_only(@troubles + [diagnosis])
-}
-
-fn Findings.oldest_fit(self, trouble: Trouble) -> Size? {
-  claim result == finding_rules.home_of(@list, trouble)
-
-  @index.oldest_fit(trouble)
 }

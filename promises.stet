@@ -1,10 +1,10 @@
 // What the claims of `explore`, `gather` and `replay` say about the calls that they made. Like
 // rules.stet, whose terms it uses, this is only for claims.
 import ./faults as runner { Run }
-import ./findings { Trouble }
 import ./rules
 import ./schedule { Schedule, Step }
 import ./search { Coverage }
+import ./trouble { Trouble }
 import ./verdicts
 
 // The path that each run's Faults recorded, in order.

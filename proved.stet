@@ -4,9 +4,9 @@ import ./fault_explorer {
   Faults, Nondeterminism, Report, Schedule, Step, Summary, explore, gather, replay,
 }
 import ./finding_rules { appear_in_order }
-import ./findings { Finding, Trouble }
 import ./promises { diagnoses, judgments, paths_taken }
 import ./rules { faults_in }
+import ./trouble { Finding, Trouble }
 
 part proofs/steady
 

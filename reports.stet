@@ -1,7 +1,7 @@
 // What each search returns, and how that's printed.
 import ./faults { Run }
-import ./findings { Finding }
 import ./search { Coverage }
+import ./trouble { Finding }
 
 // What `explore` found. The failures are in the order that they ran, so the first has the fewest
 // faults.

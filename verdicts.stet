@@ -1,7 +1,7 @@
 // Asks the user's functions what a run's verdict means. Claims can't name the calls of a parameter,
 // so they name these instead, and nothing else may call those functions.
 import ./faults { Run }
-import ./findings { Trouble }
+import ./trouble { Trouble }
 
 internal fn judge<Verdict: Owned>(run: Run<Verdict>, is_failure: fn(Verdict) -> Bool) -> Bool {
   is_failure(run.verdict)
