@@ -6,6 +6,7 @@
 // with are matched once for them all, and a run that can't match them skips the whole branch. So
 // does one that lacks a later cause that the whole branch shares.
 import ./finding_rules { appear_in_order }
+import ./visit_queue { Visit, VisitQueue }
 
 part proofs/cause_trees
 
@@ -146,21 +147,14 @@ pub fn CauseTrees.look_up(self, symptom: Str, causes: [Size]) -> Size? {
   claim every at in 0..(result else @count()) { not @fits(at, symptom, causes) }
 
   proof if not @roots.has(symptom) { skips_no_fit(self, 0, @nodes.size, symptom, causes) }
-  roots = try @roots.get(symptom)
-  var pending = Pending {}
-  for done, root in roots {
-    invariant every at in 0..done { pending.has(roots[at]) }
-
-    pending.add(Visit { node: root, used: 0 })
-  }
-
+  var queue = VisitQueue.of_roots(try @roots.get(symptom))
   present = Set.of(causes)
   spec var tried = 0
-  while pending.take_oldest() is some(visit) {
-    invariant every each in pending.all() { is_sound(@nodes, each, symptom, causes) }
+  while queue.take_oldest() is some(visit) {
+    invariant every each in queue.all() { is_sound(@nodes, each, symptom, causes) }
     invariant tried >= 0 and every at in 0..tried { not @fits(at, symptom, causes) }
     invariant every at in 0..@nodes.size {
-      if is_next(@nodes, at, tried, symptom, causes) { pending.has(at) }
+      if is_next(@nodes, at, tried, symptom, causes) { queue.has(at) }
     }
 
     proof skips_no_fit(self, tried, visit.node, symptom, causes)
@@ -170,7 +164,7 @@ pub fn CauseTrees.look_up(self, symptom: Str, causes: [Size]) -> Size? {
 
     node = @nodes[visit.node]
     if node.shared.all(cause => present.has(cause))
-        and node.follow(causes, visit.used, edit pending) {
+        and node.follow(causes, visit.used, edit queue) {
       return visit.node
     }
 
@@ -178,10 +172,10 @@ pub fn CauseTrees.look_up(self, symptom: Str, causes: [Size]) -> Size? {
       if @nodes[at].parent is some(above)
           and tried <= above <= visit.node
           and @nodes[at].is_promising(symptom, causes) {
-        pending.has(at)
+        queue.has(at)
       }
     } by {
-      queues_promising_child(@nodes, at, pending, symptom, causes)
+      queues_promising_child(@nodes, at, queue, symptom, causes)
     }
 
     spec tried = max(tried, visit.node + 1)
@@ -193,12 +187,12 @@ pub fn CauseTrees.look_up(self, symptom: Str, causes: [Size]) -> Size? {
 
 // Matches the rest of the node's causes, each as early as it can, and returns whether they were all
 // there. On the way, it queues the branches that the run could take.
-fn Node.follow(self, causes: [Size], start: Size, edit pending: Pending) -> Bool {
+fn Node.follow(self, causes: [Size], start: Size, edit queue: VisitQueue) -> Bool {
   proved require @depth <= @causes.size and first_appear_by(@causes[..@depth], causes, start)
   claim result == appear_in_order(@causes, causes)
-  claim pending.keeps(old pending)
-  claim every visit in pending.all() { (old pending).all().has(visit) or @leads_to(visit, causes) }
-  claim @has_queued(pending, causes, @causes.size)
+  claim queue.keeps(old queue)
+  claim every visit in queue.all() { (old queue).all().has(visit) or @leads_to(visit, causes) }
+  claim @has_queued(queue, causes, @causes.size)
 
   spare = causes.size - @causes.size
   proof stays_out_of_reach(@causes, causes, @depth)
@@ -206,79 +200,21 @@ fn Node.follow(self, causes: [Size], start: Size, edit pending: Pending) -> Bool
   var used = start
   for position in @depth..@causes.size {
     invariant used <= position + spare and first_appear_by(@causes[..position], causes, used)
-    invariant pending.keeps(old pending)
-    invariant every visit in pending.all() {
-      (old pending).all().has(visit) or @leads_to(visit, causes)
+    invariant queue.keeps(old queue)
+    invariant every visit in queue.all() {
+      (old queue).all().has(visit) or @leads_to(visit, causes)
     }
 
-    invariant @has_queued(pending, causes, position)
+    invariant @has_queued(queue, causes, position)
 
     // A later match would leave too few of the run's causes for the rest.
     choices = causes[used..position + spare + 1]
     proof matches_among_choices(@causes, causes, position, used, choices)
     proof stays_out_of_reach(@causes, causes, position + 1)
-    if @branches.get(position) is some(children) { pending.add_matches(children, choices, used) }
+    if @branches.get(position) is some(children) { queue.add_matches(children, choices, used) }
     skipped = choices.find(@causes[position]) else return false
     used += skipped + 1
   }
 
   true
-}
-
-// A node to try, and how many of the run's causes it took to match those that lead to it.
-data Visit { node: Size, used: Size }
-
-fn is_older(a: Visit, b: Visit) -> Bool { a.node < b.node }
-
-type Pending { visits: Heap<Visit> = Heap() }
-  claim is_heap(@visits.items(), is_older)
-
-fn Pending.add(edit self, visit: Visit) {
-  claim @keeps(old self) and @has(visit.node)
-  claim every each in @all() { each == visit or (old self).all().has(each) }
-
-  @visits.push(visit, is_older)
-}
-
-fn Pending.take_oldest(edit self) -> Visit? {
-  claim every each in @all() { (old self).all().has(each) }
-  claim if result is some(visit) { (old self).all().has(visit) }
-  claim every node: Int {
-    if (old self).has(node) {
-      result is some(visit) and (node == visit.node or node > visit.node and @has(node))
-    }
-  }
-
-  @visits.pop(is_older)
-}
-
-// With more than this many, it's quicker to look up each choice than to scan them for each child.
-const few_children = 8
-
-// Adds each child whose cause is among the choices, which come after `used` of the run's causes.
-fn Pending.add_matches(edit self, children: Map<Size, Size>, choices: [Size], used: Size) {
-  claim @keeps(old self)
-  claim every visit in @all() {
-    (old self).all().has(visit) or is_match(visit, children, choices, used)
-  }
-
-  claim every cause in choices {
-    if children.get(cause) is some(child) { @has(child) }
-  }
-
-  if children.size <= few_children {
-    for cause, child in children {
-      invariant every each in choices {
-        if children.get(each) is some(node) { _rest.has(each) or @has(node) }
-      }
-
-      if choices.find(cause) is some(at) { @add(Visit { node: child, used: used + at + 1 }) }
-    }
-  } else {
-    for at, cause in choices {
-      if children.get(cause) is some(child) and choices.find(cause) == at {
-        @add(Visit { node: child, used: used + at + 1 })
-      }
-    }
-  }
 }

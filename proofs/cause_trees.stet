@@ -152,25 +152,6 @@ proof fn stays_out_of_reach(few: [Size], many: [Size], count: Int) {
   }
 }
 
-spec fn Pending.all(self) -> [Visit] { @visits.items() }
-
-spec fn Pending.has(self, node: Int) -> Bool {
-  any visit in @all() { visit.node == node }
-}
-
-spec fn Pending.keeps(self, older: Pending) -> Bool {
-  every node: Int {
-    if older.has(node) { @has(node) }
-  }
-}
-
-spec fn is_match(visit: Visit, children: Map<Size, Size>, choices: [Size], used: Int) -> Bool {
-  skipped = visit.used - used - 1
-  choices.get(skipped) is some(cause)
-    and choices.find(cause) == skipped
-    and children.get(cause) == visit.node
-}
-
 // The visit is to a child, and has matched the causes that lead there as early as it could.
 spec fn Node.leads_to(self, visit: Visit, causes: [Size]) -> Bool {
   cause = causes.get(visit.used - 1) else return false
@@ -180,13 +161,13 @@ spec fn Node.leads_to(self, visit: Visit, causes: [Size]) -> Bool {
   }
 }
 
-// Each branch before the end is pending, if the run could take it.
-spec fn Node.has_queued(self, pending: Pending, causes: [Size], end: Int) -> Bool {
+// Each branch before the end is queued, if the run could take it.
+spec fn Node.has_queued(self, queue: VisitQueue, causes: [Size], end: Int) -> Bool {
   every position in @depth..min(end, @causes.size) {
     every cause: Size {
       if @child(position, cause) is some(child)
           and leave_room(@causes[..position] + [cause], causes, @causes.size) {
-        pending.has(child)
+        queue.has(child)
       }
     }
   }
@@ -242,7 +223,7 @@ proof fn skips_no_fit(trees: CauseTrees, tried: Int, end: Int, symptom: Str, cau
 proof fn queues_promising_child(
   nodes: [Node],
   at: Int,
-  pending: Pending,
+  queue: VisitQueue,
   symptom: Str,
   causes: [Size],
 ) {
@@ -250,7 +231,7 @@ proof fn queues_promising_child(
   claim if nodes[at].is_promising(symptom, causes) and nodes[at].parent is some(above) {
     above < at
       and nodes[above].is_promising(symptom, causes)
-      and if nodes[above].has_queued(pending, causes, nodes[above].causes.size) { pending.has(at) }
+      and if nodes[above].has_queued(queue, causes, nodes[above].causes.size) { queue.has(at) }
   }
 
   node = nodes[at]
