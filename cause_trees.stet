@@ -151,33 +151,17 @@ pub fn CauseTrees.look_up(self, symptom: Str, causes: [Size]) -> Size? {
   present = Set.of(causes)
   spec var tried = 0
   while queue.take_oldest() is some(visit) {
-    invariant every each in queue.all() { is_sound(@nodes, each, symptom, causes) }
-    invariant tried >= 0 and every at in 0..tried { not @fits(at, symptom, causes) }
-    invariant every at in 0..@nodes.size {
-      if is_next(@nodes, at, tried, symptom, causes) { queue.has(at) }
-    }
+    invariant has_missed_nothing(self, tried, queue, symptom, causes)
 
     proof skips_no_fit(self, tried, visit.node, symptom, causes)
-    prove every at in tried..visit.node { not @nodes[at].is_promising(symptom, causes) } by {
-      skips_no_promising_node(@nodes, tried, at, symptom, causes)
-    }
 
     node = @nodes[visit.node]
     if node.shared.all(cause => present.has(cause))
-        and node.follow(causes, visit.used, edit queue) {
+        and node.match_and_queue_branches(causes, visit.used, edit queue) {
       return visit.node
     }
 
-    prove every at in 0..@nodes.size {
-      if @nodes[at].parent is some(above)
-          and tried <= above <= visit.node
-          and @nodes[at].is_promising(symptom, causes) {
-        queue.has(at)
-      }
-    } by {
-      queues_promising_child(@nodes, at, queue, symptom, causes)
-    }
-
+    proof queues_promising_children(@nodes, queue, symptom, causes)
     spec tried = max(tried, visit.node + 1)
   }
 
@@ -186,8 +170,14 @@ pub fn CauseTrees.look_up(self, symptom: Str, causes: [Size]) -> Size? {
 }
 
 // Matches the rest of the node's causes, each as early as it can, and returns whether they were all
-// there. On the way, it queues the branches that the run could take.
-fn Node.follow(self, causes: [Size], start: Size, edit queue: VisitQueue) -> Bool {
+// there. On the way, it queues the branches that the run could take. The two jobs share one pass,
+// since each branch starts from the match so far.
+fn Node.match_and_queue_branches(
+  self,
+  causes: [Size],
+  start: Size,
+  edit queue: VisitQueue,
+) -> Bool {
   proved require @depth <= @causes.size and first_appear_by(@causes[..@depth], causes, start)
   claim result == appear_in_order(@causes, causes)
   claim queue.keeps(old queue)

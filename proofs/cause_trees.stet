@@ -196,6 +196,23 @@ spec fn is_next(nodes: [Node], at: Int, tried: Int, symptom: Str, causes: [Size]
     and if node.parent is some(above) { above < tried }
 }
 
+// What holds throughout a lookup: none of the first `tried` nodes fits, and the queue has each node
+// that's next, and only sound visits.
+spec fn has_missed_nothing(
+  trees: CauseTrees,
+  tried: Int,
+  queue: VisitQueue,
+  symptom: Str,
+  causes: [Size],
+) -> Bool {
+  tried >= 0
+    and (every at in 0..tried { not trees.fits(at, symptom, causes) })
+    and (every at in 0..trees.nodes.size {
+      if is_next(trees.nodes, at, tried, symptom, causes) { queue.has(at) }
+    })
+    and every visit in queue.all() { is_sound(trees.nodes, visit, symptom, causes) }
+}
+
 proof fn skips_no_promising_node(nodes: [Node], tried: Int, at: Int, symptom: Str, causes: [Size]) {
   require are_trees(nodes), 0 <= tried <= at < nodes.size
   require every older in 0..=at { not is_next(nodes, older, tried, symptom, causes) }
@@ -213,30 +230,27 @@ proof fn skips_no_promising_node(nodes: [Node], tried: Int, at: Int, symptom: St
 proof fn skips_no_fit(trees: CauseTrees, tried: Int, end: Int, symptom: Str, causes: [Size]) {
   require tried >= 0, end <= trees.nodes.size
   require every at in 0..end { not is_next(trees.nodes, at, tried, symptom, causes) }
-  claim every at in tried..end { not trees.fits(at, symptom, causes) } by {
+  claim every at in tried..end { not trees.nodes[at].is_promising(symptom, causes) } by {
     skips_no_promising_node(trees.nodes, tried, at, symptom, causes)
+  }
+
+  claim every at in tried..end { not trees.fits(at, symptom, causes) } by {
     stays_out_of_reach(trees.nodes[at].causes, causes, trees.nodes[at].depth)
   }
 }
 
 // A promising child has a promising parent, which queues it.
-proof fn queues_promising_child(
-  nodes: [Node],
-  at: Int,
-  queue: VisitQueue,
-  symptom: Str,
-  causes: [Size],
-) {
-  require are_trees(nodes), 0 <= at < nodes.size
-  claim if nodes[at].is_promising(symptom, causes) and nodes[at].parent is some(above) {
-    above < at
-      and nodes[above].is_promising(symptom, causes)
-      and if nodes[above].has_queued(queue, causes, nodes[above].causes.size) { queue.has(at) }
-  }
-
-  node = nodes[at]
-  if node.parent is some(above) {
-    depth = nodes[above].depth
-    fewer_leave_room(node.causes[..node.depth], causes, node.causes.size, depth)
+proof fn queues_promising_children(nodes: [Node], queue: VisitQueue, symptom: Str, causes: [Size]) {
+  require are_trees(nodes)
+  claim every at, node in nodes {
+    if node.is_promising(symptom, causes) and node.parent is some(above) {
+      above < at
+        and nodes[above].is_promising(symptom, causes)
+        and if nodes[above].has_queued(queue, causes, nodes[above].causes.size) { queue.has(at) }
+    }
+  } by {
+    if node.parent is some(parent) {
+      fewer_leave_room(node.causes[..node.depth], causes, node.causes.size, nodes[parent].depth)
+    }
   }
 }
