@@ -6,6 +6,7 @@ import ./fault_explorer {
 import ./finding_rules { appear_in_order }
 import ./promises { diagnoses, judgments, paths_taken }
 import ./rules { faults_in }
+import ./shortening { shortened }
 import ./trouble { Finding, Trouble }
 
 part proofs/steady
@@ -237,7 +238,7 @@ pub fn replay_shortened(schedule: Schedule) -> Int {
     succeeds and paths_taken() == [schedule.steps] and result == SteadyTest.verdict(schedule.steps)
   }
 
-  shown = schedule.shortened()
+  shown = shortened(schedule)
   verdict = replay(shown, steady_test)
   proof if is_reachable(schedule.steps) {
     allowed_paths_agree(shown, schedule.steps, paths_taken()[0], 0)

@@ -1,6 +1,7 @@
 // What each search returns, and how that's printed.
 import ./faults { Run }
 import ./search { Coverage }
+import ./shortening { shortened }
 import ./trouble { Finding }
 
 // What `explore` found. The failures are in the order that they ran, so the first has the fewest
@@ -19,7 +20,7 @@ pub Report<Verdict: Owned + Shown> is Shown {
     var text = line_of_counts(@runs, @failures.size, none, @coverage)
     for run in @failures {
       verdict = on_one_line("{run.verdict}")
-      text.add("\n  {verdict}: {run.schedule.shortened()}")
+      text.add("\n  {verdict}: {shortened(run.schedule)}")
     }
 
     text
@@ -53,7 +54,7 @@ pub Summary<Verdict: Owned> is Shown {
       }
 
       heading = "{finding.symptom}: {without_commas(finding.runs, "run")}, {causes}"
-      text.add("\n  {on_one_line(heading)}\n    {finding.example.schedule.shortened()}")
+      text.add("\n  {on_one_line(heading)}\n    {shortened(finding.example.schedule)}")
     }
 
     text

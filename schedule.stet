@@ -20,23 +20,8 @@ pub fn Schedule.through_last_fault(self) -> Schedule {
   Schedule { steps: copy @steps[..@size_through_last_fault()], is_open: true }
 }
 
-fn Schedule.size_through_last_fault(self) -> Size {
+internal fn Schedule.size_through_last_fault(self) -> Size {
   if @steps.find_last_where(step => step.is_fault) is some(last) { last + 1 } else { 0 }
-}
-
-const steps_shown = 12
-
-// What a printed report shows. It never leaves out a fault, however late, since nothing fails after
-// an open schedule's steps, and a replay would silently make another run.
-internal fn Schedule.shortened(self) -> Schedule {
-  claim result.steps.is_prefix_of(@steps)
-  claim result.is_open == (@is_open or result.steps.size < @steps.size)
-  claim result.steps.size >= min(12, @steps.size)
-  claim if result.steps.size > 12 { result.steps[result.steps.size - 1].is_fault }
-  claim result.allows(@steps)
-
-  size = max(steps_shown, @size_through_last_fault())
-  if size < @steps.size { Schedule { steps: copy @steps[..size], is_open: true } } else { self }
 }
 
 // A rerun didn't follow its schedule. The position is the index of the first step that differs.
