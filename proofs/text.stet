@@ -2,13 +2,6 @@
 // only the whole text has an ending.
 part of schedule
 
-spec fn reads_as(word: [u8], step: Step) -> Bool {
-  start = if step.is_fault { 1 } else { 0 }
-  step.is_fault == (word.get(0) == '!')
-    and (every c in word[start..] { not signs_of_damage.has(c) })
-    and word[start..].percent_decoded(false) == some(step.mark.bytes)
-}
-
 proof fn word_reads_back(step: Step) {
   claim reads_as(word_of(step), step) and not word_of(step).has('>')
 }
@@ -20,8 +13,6 @@ proof fn first_word_reads_back(step: Step) {
 
   word_reads_back(step)
 }
-
-spec fn is_visible(text: [u8], at: Int) -> Bool { text.get(at) is some('!'..='~') }
 
 proof fn begins_without_a_space(schedule: Schedule) { claim is_visible(schedule.spelling(), 0) }
 
@@ -41,11 +32,6 @@ proof fn splits_after_steps(steps: [Step], ending: [u8]) {
   }
 }
 
-spec fn words_of(steps: [Step]) -> [List<u8>] {
-  first = steps.first() else return []
-  [first_word_of(first)] + steps[1..].map(step => word_of(step))
-}
-
 proof fn splits_into_words(schedule: Schedule) {
   spec ending = if schedule.is_open { open_ending.bytes } else { closed_ending.bytes }
   claim schedule.spelling().text_parts(separator) == words_of(schedule.steps) + [ending]
@@ -61,10 +47,6 @@ proof fn splits_into_words(schedule: Schedule) {
     splits_after_steps(schedule.steps[1..], ending)
     splits_after_word(first_word_of(schedule.steps[0]), spelling_of(schedule.steps[1..]) + ending)
   }
-}
-
-spec fn has_ending(text: [u8]) -> Bool {
-  text.text_parts(separator).last() is some(word) and (word == open_ending or word == closed_ending)
 }
 
 proof fn word_begins_unlike_an_ending(step: Step) {
