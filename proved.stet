@@ -80,6 +80,26 @@ spec fn is_reachable(path: [Step]) -> Bool {
 
 spec fn ends_badly(path: [Step]) -> Bool { SteadyTest.is_failure(SteadyTest.verdict(path)) }
 
+// Whether the test comes to an end from wherever this many faults can take it, if no more follow.
+spec fn finishes_after(faults: Int) -> Bool {
+  every start: List<Step> {
+    if can_begin(start) and faults_in(start) == faults { can_finish(start) }
+  }
+}
+
+spec fn can_finish(start: [Step]) -> Bool {
+  any path: List<Step> {
+    is_reachable(path) and start.is_prefix_of(path) and faults_in(path) == faults_in(start)
+  }
+}
+
+// Whether the test has a whole path with this many faults, which none of the runs took.
+spec fn has_untried_path(ran: [List<Step>], faults: Int) -> Bool {
+  any path: List<Step> {
+    is_reachable(path) and faults_in(path) == faults and not ran.has(path)
+  }
+}
+
 pub fn explore_steady_test(max_faults: Size, max_runs: Size?, max_failures: Size?) -> Report<Int> {
   // It's never accused of nondeterminism.
   claim succeeds
@@ -90,6 +110,11 @@ pub fn explore_steady_test(max_faults: Size, max_runs: Size?, max_failures: Size
     every path: List<Step> {
       if is_reachable(path) and faults_in(path) <= max_faults { paths_taken().has(path) }
     }
+  }
+
+  // If a search says that it left a combination untried, the test really has that combination.
+  claim if succeeds and result.coverage is :incomplete(faults) and finishes_after(faults) {
+    has_untried_path(paths_taken(), faults)
   }
 
   // Just the runs that end badly are reported, each with a schedule that replays its verdict.
@@ -115,6 +140,7 @@ pub fn explore_steady_test(max_faults: Size, max_runs: Size?, max_failures: Size
 
   proof chooses_bad_paths(paths_taken(), judgments())
   proof if report.coverage is :complete { covers_reachable_paths(paths_taken(), max_faults) }
+  proof if report.coverage is :incomplete(faults) { finds_untried_path(paths_taken(), faults) }
   report
 }
 
@@ -171,6 +197,10 @@ pub fn gather_steady_test(max_faults: Size, max_runs: Size?, max_findings: Size?
     }
   }
 
+  claim if succeeds and result.coverage is :incomplete(faults) and finishes_after(faults) {
+    has_untried_path(paths_taken(), faults)
+  }
+
   // The worst that could happen is a symptom that a complete search doesn't mention, or a pass for
   // code that some faults within the limit would break.
   claim if succeeds and result.coverage is :complete {
@@ -189,6 +219,7 @@ pub fn gather_steady_test(max_faults: Size, max_runs: Size?, max_findings: Size?
 
   summary = diagnose_steady_test(max_faults, max_runs, max_findings)
   proof if summary.coverage is :complete { covers_reachable_paths(paths_taken(), max_faults) }
+  proof if summary.coverage is :incomplete(faults) { finds_untried_path(paths_taken(), faults) }
   summary
 }
 

@@ -2,8 +2,6 @@
 // and know nothing of how the search works.
 import ./schedule { Nondeterminism, Step }
 
-part proofs/behavior
-
 pub spec fn faults_in(path: [Step]) -> Int { path.count(step => step.is_fault) }
 
 pub spec fn stays_within(ran: [List<Step>], max_faults: Int) -> Bool {
@@ -97,77 +95,4 @@ pub spec fn chosen(ran: [List<Step>], flags: [Bool]) -> [List<Step>] {
 // The last run and an earlier one took the same steps, and then differed as the problem says.
 pub spec fn is_shown_by(problem: Nondeterminism, ran: [List<Step>]) -> Bool {
   any earlier in 0..ran.size - 1 { problem.tells_apart(ran[earlier], ran[ran.size - 1]) }
-}
-
-// Any deterministic test that finishes is such a tree: a mark, what follows if it passes, and what
-// follows if it fails.
-pub type Behavior = done | visit(Text, Behavior, Behavior)
-
-pub spec fn can_take(test: Behavior, path: [Step]) -> Bool {
-  match test {
-    :done => path.is_empty()
-    :visit(mark, on_pass, on_fault) => path.size > 0
-      and path[0].mark == mark
-      and if path[0].is_fault {
-        can_take(on_fault, path[1..])
-      } else {
-        can_take(on_pass, path[1..])
-      }
-  }
-}
-
-// This shows that `covers` leaves out no path of a deterministic test.
-pub proof fn paths_of_one_test_agree(test: Behavior, a: [Step], b: [Step]) {
-  require can_take(test, a), can_take(test, b)
-  claim could_be_one_test(a, b)
-
-  if test is :visit(_, on_pass, on_fault) and a[0] == b[0] {
-    if a[0].is_fault {
-      paths_of_one_test_agree(on_fault, a[1..], b[1..])
-    } else {
-      paths_of_one_test_agree(on_pass, a[1..], b[1..])
-    }
-  }
-}
-
-// This shows that a deterministic test is never accused.
-pub proof fn one_test_shows_no_problem(test: Behavior, ran: [List<Step>], problem: Nondeterminism) {
-  require every path in ran { can_take(test, path) }
-  claim not is_shown_by(problem, ran)
-
-  prove every earlier in 0..ran.size - 1 {
-    not problem.tells_apart(ran[earlier], ran[ran.size - 1])
-  } by {
-    paths_of_one_test_agree(test, ran[earlier], ran[ran.size - 1])
-  }
-}
-
-// Unlike a List, this may be of any length.
-pub spec data AnyPath { steps: List<Step> }
-
-// This shows that a deterministic test really has the combination that `leaves_untried` finds.
-pub proof fn one_test_has_untried_path(test: Behavior, ran: [List<Step>], faults: Int) {
-  require every path in ran { can_take(test, path) }
-  require leaves_untried(ran, faults)
-  claim has_untried_path(test, ran, faults)
-
-  if ran.is_empty() {
-    is_untried_path(test, ran, AnyPath { steps: without_faults(test) })
-  } else {
-    prove every run in 0..ran.size {
-      every at in 0..ran[run].size {
-        if faults_in(ran[run][..at]) + 1 == faults and never_failed_at(ran, ran[run], at) {
-          has_untried_path(test, ran, faults)
-        }
-      }
-    } by {
-      is_untried_path(test, ran, AnyPath { steps: with_last_fault(test, ran[run], at) })
-    }
-  }
-}
-
-pub spec fn has_untried_path(test: Behavior, ran: [List<Step>], faults: Int) -> Bool {
-  any path: AnyPath {
-    can_take(test, path.steps) and faults_in(path.steps) == faults and not ran.has(path.steps)
-  }
 }

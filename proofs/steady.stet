@@ -19,6 +19,52 @@ proof fn covers_reachable_paths(ran: [List<Step>], max_faults: Int) {
   }
 }
 
+// The untried path follows a run to the step that never failed, fails there, and goes on to its
+// end.
+proof fn finds_untried_path(ran: [List<Step>], faults: Int) {
+  require rules.leaves_untried(ran, faults), every path in ran { is_reachable(path) }
+  claim if finishes_after(faults) { has_untried_path(ran, faults) }
+
+  if ran.is_empty() {
+    leads_to_untried_path(ran, [])
+  } else {
+    prove every run in 0..ran.size {
+      every at in 0..ran[run].size {
+        if faults_in(ran[run][..at]) + 1 == faults and rules.never_failed_at(ran, ran[run], at) {
+          if finishes_after(faults) { has_untried_path(ran, faults) }
+        }
+      }
+    } by {
+      leads_to_untried_path(
+        ran,
+        ran[run][..at] + [Step { mark: ran[run][at].mark, is_fault: true }],
+      )
+    }
+  }
+}
+
+proof fn leads_to_untried_path(ran: [List<Step>], start: List<Step>) {
+  require can_begin(start), every path in ran { not start.is_prefix_of(path) }
+  claim if finishes_after(faults_in(start)) { has_untried_path(ran, faults_in(start)) }
+}
+
+// No other proof uses this. It shows that `finishes_after` asks nothing more of a test whose paths
+// have some greatest length.
+pub proof fn bounded_test_finishes(longest: Size, start: List<Step>) {
+  require can_begin(start), longest < 1 << 48
+  require every path: List<Step> {
+    if can_begin(path) { path.size <= longest }
+  }
+
+  claim can_finish(start)
+  decreases longest - start.size
+
+  if SteadyTest.next_mark(start) is some(mark) {
+    prove can_begin(start + [Step { mark }])
+    bounded_test_finishes(longest, start + [Step { mark }])
+  }
+}
+
 proof fn chooses_bad_paths(ran: [List<Step>], flags: [Bool]) {
   require flags.size == ran.size, every run, flag in flags { flag == ends_badly(ran[run]) }
   claim rules.chosen(ran, flags) == ran.filter(path => ends_badly(path))
