@@ -133,7 +133,7 @@ pub fn explore_steady_test(max_faults: Size, max_runs: Size?, max_failures: Size
     }
   }
 
-  report = search_steady_test(max_faults, max_runs, max_failures) catch problem {
+  report = carry_through_explore(max_faults, max_runs, max_failures) catch problem {
     proof shows_no_problem(paths_taken(), problem)
     fail problem
   }
@@ -142,22 +142,6 @@ pub fn explore_steady_test(max_faults: Size, max_runs: Size?, max_failures: Size
   proof if report.coverage is :complete { covers_reachable_paths(paths_taken(), max_faults) }
   proof if report.coverage is :incomplete(faults) { finds_untried_path(paths_taken(), faults) }
   report
-}
-
-// The prover carries these claims around explore's loop, which it wouldn't do for a step.
-fn search_steady_test(max_faults: Size, max_runs: Size?, max_failures: Size?) -> Report<Int> {
-  claim every path in paths_taken() { is_reachable(path) }
-  claim every run, is_failed in judgments() {
-    run < paths_taken().size and is_failed == ends_badly(paths_taken()[run])
-  }
-
-  explore(
-    max_faults,
-    steady_test,
-    verdict => SteadyTest.is_failure(verdict),
-    max_runs,
-    max_failures,
-  )
 }
 
 // Whether the test has this trouble at the end of the path, or none.
@@ -217,41 +201,10 @@ pub fn gather_steady_test(max_faults: Size, max_runs: Size?, max_findings: Size?
     }
   }
 
-  summary = diagnose_steady_test(max_faults, max_runs, max_findings)
+  summary = carry_through_gather(max_faults, max_runs, max_findings)
   proof if summary.coverage is :complete { covers_reachable_paths(paths_taken(), max_faults) }
   proof if summary.coverage is :incomplete(faults) { finds_untried_path(paths_taken(), faults) }
   summary
-}
-
-// Like search_steady_test, this is for the prover to carry its claims around the loop.
-fn diagnose_steady_test(max_faults: Size, max_runs: Size?, max_findings: Size?) -> Summary<Int> {
-  claim every path in paths_taken() { is_reachable(path) }
-  claim every run, trouble in diagnoses() {
-    run < paths_taken().size and match trouble {
-      some(failure) => symptom_of(paths_taken()[run]) == failure.symptom
-      none => symptom_of(paths_taken()[run]) is none
-    }
-  }
-
-  claim every run, trouble in diagnoses() {
-    run < paths_taken().size
-      and if trouble is some(failure) { are_causes_of(failure.causes, paths_taken()[run]) }
-  }
-
-  claim if succeeds {
-    every finding in result.findings {
-      replays_as(finding.example.schedule, finding.example.verdict)
-    }
-  }
-
-  gather(
-    max_faults,
-    steady_test,
-    verdict => SteadyTest.symptom(verdict),
-    mark => SteadyTest.operation(mark),
-    max_runs,
-    max_findings,
-  )
 }
 
 pub fn replay_steady_test(schedule: Schedule) -> Int {

@@ -1,5 +1,62 @@
-// Applies the claims of explore to the paths of a deterministic test.
+// Applies the claims of `explore`, `gather`, `replay` and `shortened` to the paths of a
+// deterministic test.
 part of proved
+
+// The prover carries a function's claims around the loop of a search that it calls, which it
+// wouldn't do for a step. So each search is called through a function that claims the facts needed.
+fn carry_through_explore(max_faults: Size, max_runs: Size?, max_failures: Size?) -> Report<Int> {
+  claim every path in paths_taken() { is_reachable(path) }
+  claim every run, is_failed in judgments() {
+    run < paths_taken().size and is_failed == ends_badly(paths_taken()[run])
+  }
+
+  explore(
+    max_faults,
+    steady_test,
+    verdict => SteadyTest.is_failure(verdict),
+    max_runs,
+    max_failures,
+  )
+}
+
+fn carry_through_gather(max_faults: Size, max_runs: Size?, max_findings: Size?) -> Summary<Int> {
+  claim every path in paths_taken() { is_reachable(path) }
+  claim every run, trouble in diagnoses() {
+    run < paths_taken().size and match trouble {
+      some(failure) => symptom_of(paths_taken()[run]) == failure.symptom
+      none => symptom_of(paths_taken()[run]) is none
+    }
+  }
+
+  claim every run, trouble in diagnoses() {
+    run < paths_taken().size
+      and if trouble is some(failure) { are_causes_of(failure.causes, paths_taken()[run]) }
+  }
+
+  claim if succeeds {
+    every finding in result.findings {
+      replays_as(finding.example.schedule, finding.example.verdict)
+    }
+  }
+
+  gather(
+    max_faults,
+    steady_test,
+    verdict => SteadyTest.symptom(verdict),
+    mark => SteadyTest.operation(mark),
+    max_runs,
+    max_findings,
+  )
+}
+
+// The prover follows the causes through diagnose one at a time, but not as a whole list.
+spec fn are_causes_of(causes: [Text], path: [Step]) -> Bool {
+  claim result == (causes == causes_of(path))
+
+  failed = path.filter(step => step.is_fault)
+  causes.size == failed.size
+    and every at in 0..failed.size { causes[at] == SteadyTest.operation(failed[at].mark) }
+}
 
 proof fn shows_no_problem(ran: [List<Step>], problem: Nondeterminism) {
   require every path in ran { is_reachable(path) }
@@ -75,15 +132,6 @@ proof fn chooses_bad_paths(ran: [List<Step>], flags: [Bool]) {
   if ran.size > 0 {
     chooses_bad_paths(ran[..ran.size - 1], flags[..ran.size - 1])
   }
-}
-
-// The prover follows the causes through diagnose one at a time, but not as a whole list.
-spec fn are_causes_of(causes: [Text], path: [Step]) -> Bool {
-  claim result == (causes == causes_of(path))
-
-  failed = path.filter(step => step.is_fault)
-  causes.size == failed.size
-    and every at in 0..failed.size { causes[at] == SteadyTest.operation(failed[at].mark) }
 }
 
 // A schedule settles every fault, and the test then settles every mark.
