@@ -1,4 +1,5 @@
 import fault_explorer { Faults, Nondeterminism, Report, Schedule, explore, replay }
+import ./booking { Outcome, book }
 import ./helpers { fault, pass, visit }
 import ./store { put_many }
 
@@ -48,14 +49,6 @@ test "the limit ends a retry loop that has no limit of its own" {
   expect combinations(3, retry_until_it_works) == ["-", "x-", "xx-", "xxx-"]
 }
 
-type Outcome = booked | declined | refunded | money_lost
-
-fn book(edit faults: Faults) -> Outcome {
-  if faults.should_fail("charge") { return :declined }
-  if not faults.should_fail("ticket") { return :booked }
-  if faults.should_fail("refund") { :money_lost } else { :refunded }
-}
-
 test "a mark that only recovery reaches is failed too" {
   expect explore(1, book, outcome => outcome == :money_lost).failures.is_empty()
 
@@ -66,22 +59,6 @@ test "a mark that only recovery reaches is failed too" {
   expect failure.verdict == :money_lost
   expect failure.schedule == Schedule { steps: [pass("charge"), fault("ticket"), fault("refund")] }
   expect replay(failure.schedule, book) == :money_lost
-}
-
-test "a schedule that was pasted with its indent replays" {
-  schedule = try Schedule.parse(each("  ", "\t", "\n    ") + "charge > !ticket > !refund > end")
-  expect replay(schedule, book) == :money_lost
-  expect replay(try Schedule.parse("  !charge > end"), book) == :declined
-}
-
-test "a line that finishes with end is a whole run, and one with any lets the run go on" {
-  expect replay(try Schedule.parse("any"), book) == :booked
-
-  var message = ""
-  _ = replay(try Schedule.parse("charge > end"), book) catch problem { message = "{problem}" }
-  expect message
-    == "nondeterminism at step 2: expected the end of the run, "
-      + "but found the mark 'ticket', while following charge > end"
 }
 
 test "a run that fails is still explored further" {

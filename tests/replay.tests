@@ -1,4 +1,6 @@
+// Replaying one schedule, and what a run that strays from it is told.
 import fault_explorer { Nondeterminism, Schedule, replay }
+import ./booking { book }
 import ./helpers { fault, pass, visit }
 
 fn second_write_fails() -> Schedule {
@@ -40,6 +42,16 @@ test "only an open schedule lets a replay go on past its end" {
   expect replay(open, (edit faults) => visit(edit faults, marks)) == [false, true, false, false]
 }
 
+test "a line that finishes with end is a whole run, and one with any lets the run go on" {
+  expect replay(try Schedule.parse("any"), book) == :booked
+
+  var message = ""
+  _ = replay(try Schedule.parse("charge > end"), book) catch problem { message = "{problem}" }
+  expect message
+    == "nondeterminism at step 2: expected the end of the run, "
+      + "but found the mark 'ticket', while following charge > end"
+}
+
 test "a fix can be tried on a failure's faults, though it recovers differently" {
   schedule = second_write_fails().through_last_fault()
   expect schedule == Schedule { steps: [pass("write"), fault("write")], is_open: true }
@@ -48,4 +60,12 @@ test "a fix can be tried on a failure's faults, though it recovers differently" 
 
   faultless = Schedule { steps: [pass("write")] }
   expect faultless.through_last_fault() == Schedule { steps: [], is_open: true }
+}
+
+test "nondeterminism says where the run strayed" {
+  schedule = Schedule { steps: [pass("open"), fault("read")], is_open: true }
+  problem = Nondeterminism { schedule, position: 1, expected: "read", found: none }
+  expect "{problem}"
+    == "nondeterminism at step 2: expected the mark 'read', "
+      + "but found the end of the run, while following open > !read > any"
 }

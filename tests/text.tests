@@ -1,4 +1,5 @@
-import fault_explorer { Faults, Nondeterminism, Schedule, replay }
+// How a schedule is written and read. margins.tests has what may surround its line.
+import fault_explorer { Schedule }
 import ./helpers { fault, pass }
 
 test "a schedule prints as one line" {
@@ -46,49 +47,8 @@ test "what would break a string literal is escaped" {
   expect "{Schedule { steps: [pass("a\"'`\\\{}")] }}" == "a%22%27%60%5C%7B%7D > end"
 }
 
-test "a schedule may be followed by a line ending" {
-  expect Schedule.parse("!ticket > end\n") == Schedule { steps: [fault("ticket")] }
-}
-
 test "text that's cut short or badly escaped isn't a schedule" {
   expect Schedule.parse(each("", "charge > !ticket", "charge > ", "%f > end", "%ff > end")) is none
-}
-
-test "an indent is no part of a schedule" {
-  expect Schedule.parse("  end") == Schedule { steps: [] }
-  expect Schedule.parse("  !charge > end") == Schedule { steps: [fault("charge")] }
-  expect Schedule.parse(each("  charge > !ticket", "  ")) is none
-}
-
-fn book(edit faults: Faults) -> Text {
-  if faults.should_fail("charge") { return "declined" }
-  if not faults.should_fail("ticket") { return "booked" }
-  if faults.should_fail("refund") { "money_lost" } else { "refunded" }
-}
-
-test "no-break spaces and byte order marks around a schedule are ignored" {
-  (before, after) =
-    each(("\u{feff}", ""), ("\u{a0}\u{a0}", ""), ("\u{feff}\u{a0} \t", ""), ("", "\u{a0}\n"))
-  expect replay(try Schedule.parse("{before}charge > ticket > end{after}"), book) == "booked"
-  expect replay(try Schedule.parse("\u{a0}!charge > end"), book) == "declined"
-  expect Schedule.parse(each("\u{a0}charge > ticket", "\u{a0}")) is none
-}
-
-test "they're part of a mark if they're escaped, or inside the line" {
-  (blank, escaped) = each(("\u{a0}", "%C2%A0"), ("\u{feff}", "%EF%BB%BF"))
-  schedule = Schedule { steps: [pass("{blank}a")] }
-  expect "{schedule}" == "{escaped}a > end"
-  expect Schedule.parse("{schedule}") == schedule
-    and Schedule.parse("{blank}{schedule}") == schedule
-  expect Schedule.parse("a > {blank}b > end") == Schedule { steps: [pass("a"), pass("{blank}b")] }
-}
-
-test "other invisible characters aren't ignored, and nor is a second copy of the line" {
-  blank = each("\u{85}", "\u{ad}", "\u{2003}", "\u{200b}", "\u{202f}", "\u{3000}")
-  expect Schedule.parse("{blank}a > end") == Schedule { steps: [pass("{blank}a")] }
-  expect Schedule.parse("a > end{blank}") is none
-  expect Schedule.parse(each("\u{b}a > end", "a > end\u{b}")) is none
-  expect Schedule.parse("a > enda > end") == Schedule { steps: [pass("a"), pass("enda")] }
 }
 
 test "a first mark that's empty or begins with a space is written so that an indent can't hide it" {
@@ -122,72 +82,28 @@ test "text that was quoted, wrapped or run together in being copied isn't a sche
   expect Schedule.parse("!charge > end\ncharge > !ticket > end") is none
 }
 
-table Piece | text: Str {
-  name      | "write"
-  separator | " > "
-  fault     | "!"
-  arrow     | ">"
-  space     | " "
-  tab       | "\t"
-  feed      | "\n"
-  carriage  | "\r"
+// What the format is made of, to draw text that's nearly a schedule.
+pub table Piece | text: Str {
+  name          | "write"
+  separator     | " > "
+  fault         | "!"
+  arrow         | ">"
+  space         | " "
+  tab           | "\t"
+  feed          | "\n"
+  carriage      | "\r"
 }
 
+pub fn joined(pieces: [Piece]) -> Text { pieces.map(piece => piece.text).join("") }
+
 test "text is only read as a schedule that has all of its steps and faults" (pieces: List<Piece>) {
-  text = pieces.map(piece => piece.text).join("") + " > end"
+  text = joined(pieces) + " > end"
   if Schedule.parse(text) is some(schedule) {
     expect schedule.steps.size == text.count(">")
     expect schedule.fault_count() == text.count("!")
     line = text.trim_start()
     expect not line.has('\n') and not line.has('\r') and not line.has('\t')
   }
-}
-
-fn indent_of(pieces: [Piece]) -> Text {
-  pieces.map(piece => piece.text).filter(text => text.is_blank()).join("")
-}
-
-test "any text means the same however it's indented" (indent: List<Piece>, pieces: List<Piece>) {
-  text = pieces.map(piece => piece.text).join("") + each("end", " > end", " > any", "")
-  expect Schedule.parse(indent_of(indent) + text) == Schedule.parse(text)
-}
-
-test "an indented schedule reads back, unless it's cut" (indent: List<Piece>, schedule: Schedule) {
-  text = "{indent_of(indent)}{schedule}"
-  expect Schedule.parse(text) == schedule
-  for size in 0..text.size { expect Schedule.parse(text[..size]) is none }
-}
-
-table Ignored     | text: Str {
-  space           | " "
-  tab             | "\t"
-  line_feed       | "\n"
-  form_feed       | "\u{c}"
-  carriage_return | "\r"
-  no_break_space  | "\u{a0}"
-  byte_order_mark | "\u{feff}"
-}
-
-data Margins { before: List<Ignored>, after: List<Ignored> }
-
-fn Margins.around(self, line: Str) -> Text {
-  @before.map(ignored => ignored.text).join("")
-    + line
-    + @after.map(ignored => ignored.text).join("")
-}
-
-test "a schedule reads back between any ignored characters, unless it's cut" (
-  margins: Margins,
-  schedule: Schedule,
-) {
-  line = "{schedule}"
-  expect Schedule.parse(margins.around(line)) == schedule
-  for size in 0..line.size { expect Schedule.parse(margins.around(line[..size])) is none }
-}
-
-test "any text means the same between any ignored characters" (margins: Margins, typed: Text) {
-  text = typed + each(" > end", " > any", "")
-  expect Schedule.parse(margins.around(text)) == Schedule.parse(text)
 }
 
 test "text that's cut inside a mark that begins like an ending isn't a schedule" {
@@ -209,12 +125,4 @@ test "text that's cut anywhere and marked as shortened isn't a schedule" (schedu
       expect Schedule.parse(text[..size] + ellipsis) is none
     }
   }
-}
-
-test "nondeterminism says where the run strayed" {
-  schedule = Schedule { steps: [pass("open"), fault("read")], is_open: true }
-  problem = Nondeterminism { schedule, position: 1, expected: "read", found: none }
-  expect "{problem}"
-    == "nondeterminism at step 2: expected the mark 'read', "
-      + "but found the end of the run, while following open > !read > any"
 }
