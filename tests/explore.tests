@@ -1,7 +1,7 @@
+// Which runs explore makes, and what it returns. report.tests has what it prints.
 import fault_explorer { Faults, Nondeterminism, Report, Schedule, explore, replay }
 import ./booking { Outcome, book }
-import ./helpers { fault, pass, visit }
-import ./store { put_many }
+import ./helpers { fault, pass, retry_until_it_works, visit }
 
 // Returns the combinations in the order that they ran, with an x for each fault.
 fn combinations(max_faults: Size, test: fn(edit Faults) -> List<Bool>) -> List<Text> {
@@ -37,12 +37,6 @@ test "a limit that no run can reach tries everything" {
 
 test "a test with no marks runs once" {
   expect combinations(3, (edit faults) => visit(edit faults, [])) == [""]
-}
-
-fn retry_until_it_works(edit faults: Faults) -> List<Bool> {
-  var answers = List<Bool>()
-  while faults.should_fail("send") { answers.push(true) }
-  answers + [false]
 }
 
 test "the limit ends a retry loop that has no limit of its own" {
@@ -136,67 +130,4 @@ test "a search can stop at its first failure" {
 test "a complete search that found a failure hasn't passed" {
   report = explore(2, book, outcome => outcome == :money_lost, max_failures: 1)
   expect report.coverage == :complete and not report.passed()
-}
-
-test "the count of runs has no commas, and only one run is singular" {
-  expect "{explore(3, (edit faults) => put_many(edit faults, 20), _ => false)}"
-    == "11481 runs, 0 failed, complete"
-  expect "{explore(0, book, _ => false)}" == "1 run, 0 failed, complete"
-}
-
-test "the number of faults that were left untried keeps its comma" {
-  expect "{explore(2000, retry_until_it_works, _ => false, max_runs: 1000)}"
-    == "1000 runs, 0 failed, incomplete: some combinations of 1,000 faults weren't tried"
-}
-
-test "a verdict that's empty still has its line" {
-  report = explore(
-    1,
-    (edit faults) => if faults.should_fail("a") { "" } else { "fine" },
-    verdict => verdict.is_empty(),
-  )
-
-  expect "{report}" == "2 runs, 1 failed, complete\n  : !a > end"
-}
-
-fn compare_rows(edit faults: Faults, difference: Str) -> Text {
-  if not faults.should_fail("open") and faults.should_fail("write") { difference } else { "same" }
-}
-
-test "a verdict's line breaks are escaped in the report, and nowhere else" {
-  (difference, written) = each(
-    ("rows differ\n  want: 1\n  got: 2\n", "rows differ%0A  want: 1%0A  got: 2%0A"),
-    ("100% café", "100% café"),
-  )
-
-  report =
-    explore(1, (edit faults) => compare_rows(edit faults, difference), verdict => verdict != "same")
-  expect "{report}" == "3 runs, 1 failed, complete\n  {written}: open > !write > end"
-  expect report.failures[0].verdict == difference
-}
-
-type Control = u8 where it < 32
-
-test "each failure takes one line, whatever its verdict and marks" (
-  parts: List<(Text, Control, Text)>,
-) {
-  texts = parts.map(((before, control, after)) => "{before}{Char(control)}{after}")
-  report = explore(
-    1,
-    (edit faults) => texts.filter(mark => faults.should_fail(mark)).join(""),
-    verdict => not verdict.is_empty(),
-  )
-
-  printed = "{report}"
-  lines = printed.lines()
-  expect lines.size == 1 + texts.size and printed.bytes.count(c => c < ' ') == texts.size
-  expect report.failures.map(run => run.verdict) == texts
-  for at, text in texts {
-    var written = copy text
-    for code in 0..32 {
-      written = written.replace("{Char(u8(code))}", "%{code.hex(2).upper_ascii()}")
-    }
-
-    expect lines[at + 1].starts_with("  {written}: ")
-  }
 }

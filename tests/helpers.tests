@@ -10,6 +10,12 @@ pub fn visit(edit faults: Faults, marks: [Text]) -> List<Bool> {
 
 pub fn visit_abc(edit faults: Faults) -> List<Bool> { visit(edit faults, ["a", "b", "c"]) }
 
+pub fn retry_until_it_works(edit faults: Faults) -> List<Bool> {
+  var answers = List<Bool>()
+  while faults.should_fail("send") { answers.push(true) }
+  answers + [false]
+}
+
 pub fn bad_if(is_bad: Bool) -> Text? {
   if is_bad { "bad" } else { none }
 }

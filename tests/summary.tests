@@ -1,6 +1,6 @@
-// What gather's report prints.
+// What gather's summary prints.
 import fault_explorer { Faults, Schedule, gather, replay }
-import ./helpers { bad_if, visit, visit_abc }
+import ./helpers { bad_if, retry_until_it_works, visit, visit_abc }
 import ./store { Damage, put_many, put_twice, symptom_of }
 
 const store_report = """
@@ -41,13 +41,8 @@ test "large counts have no commas" {
   expect lines[3] == "  phantom: 780 runs, after !append, !truncate"
 }
 
-fn send_until_it_passes(edit faults: Faults) -> Bool {
-  while faults.should_fail("send") {}
-  true
-}
-
 test "the number of faults that were left untried keeps its comma" {
-  expect "{gather(2000, send_until_it_passes, _ => none, max_runs: 1000)}"
+  expect "{gather(2000, retry_until_it_works, _ => none, max_runs: 1000)}"
     == "1000 runs, 0 failed, 0 findings, incomplete: some combinations of 1,000 faults weren't tried"
 }
 
