@@ -258,7 +258,7 @@ the call stack.
 replay inside your test, is a swap between runs. It isn't caught, and a broken test may then pass.
 
 Lending a `Faults.disabled()` leaves both sides disabled, so none of this panics in production.
-tests/carrying.tests has a fake that provides a port.
+tests/lending.tests has a fake that provides a port.
 
 ## What's proved
 `explore`, `gather` and `replay` are proved for two models of your test, in proved.stet. One stands

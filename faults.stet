@@ -16,8 +16,8 @@ pub fn Faults.disabled() -> Faults {
   Faults { plan: Frozen.of(Schedule { steps: [], is_open: true }), role: :disabled }
 }
 
-// The schedule that this run is following. A test that may panic or hang can log it first, since
-// such a run never reaches the report.
+// The schedule that this run is following. A test that may panic or hang can print it first, since
+// such a run never reaches the report. A log would cut a long one short.
 pub fn Faults.schedule(self) -> Schedule { @plan }
 
 // What other modules' claims may read of a Faults.

@@ -1,9 +1,10 @@
 // While a fake holds the Faults, no mark on either side may be lost.
-import fault_explorer { Faults, Nondeterminism, Schedule, Step, explore, replay }
+import fault_explorer { Faults, Nondeterminism, Schedule, Step, explore, gather, replay }
 import runtime
 import sim
 import tasks
 import ./helpers { visit }
+import ./store { Damage, put_twice, store_report, symptom_of }
 
 type Drive { faults: Faults }
 type Outcome = saved | refused | lost
@@ -65,6 +66,67 @@ test "marks on both sides of a loan share one path, even if the fake lends it on
   expect replay(schedule, (edit faults) => save(edit faults, is_nested)) == :lost
 }
 
+// Code that's behind a port needs no marks of its own, since its fake can hold them.
+port Volume {
+  write(block: Int) -> written | failed
+}
+
+type FlakyVolume { faults: Faults, blocks: List<Int> = [] }
+
+FlakyVolume is Volume {
+  fn write(edit self, block: Int) -> Volume.write {
+    if @faults.should_fail("write {block}") { return :failed }
+    @blocks.push(block)
+    :written
+  }
+}
+
+fn save_with_one_retry() {
+  for block in [1, 2] {
+    if Volume.write(block) is :failed { _ = Volume.write(block) }
+  }
+}
+
+fn saved_blocks(edit faults: Faults) -> List<Int> {
+  var volume = FlakyVolume { faults: faults.lend() }
+  with Volume = edit volume { save_with_one_retry() }
+  faults.take_back(edit volume.faults)
+  volume.blocks
+}
+
+test "a fake can hold the faults, and give them back" {
+  report = explore(2, saved_blocks, blocks => blocks != [1, 2])
+  expect report.runs == 6
+  expect report.failures.map(run => "{run.schedule}")
+    == ["!write 1 > !write 1 > write 2 > end", "write 1 > !write 2 > !write 2 > end"]
+}
+
+fn put_through_fake(edit faults: Faults) -> Damage {
+  var fake = Drive { faults: faults.lend() }
+  damage = put_twice(edit fake.faults)
+  faults.take_back(edit fake.faults)
+  damage
+}
+
+test "gather's summary is the same if a fake holds the faults" {
+  expect "{gather(3, put_through_fake, symptom_of)}" == store_report
+}
+
+test "the schedule that a run has as it starts replays that run" {
+  var at_start = List<Schedule>()
+  report = explore(
+    2,
+    (edit faults) => {
+      at_start.push(faults.schedule())
+      saved_blocks(edit faults)
+    },
+    _ => true,
+  )
+
+  expect at_start.map(schedule => replay(schedule, saved_blocks))
+    == report.failures.map(run => run.verdict)
+}
+
 test "a stand-in has the schedule of the run in progress" {
   var in_test = List<Text>(), in_drive = List<Text>()
   _ = explore(
@@ -112,6 +174,19 @@ test "each misuse of a loan panics in a search, and says what went wrong" {
   misuse = each(Misuse.all)
   expect panic_of(() => explore(1, (edit faults) => misuse.run(edit faults), _ => false).passed())
     == misuse.message
+}
+
+fn forget_to_give_back(edit faults: Faults) -> List<Int> {
+  var volume = FlakyVolume { faults: replace(edit faults, Faults.disabled()) }
+  with Volume = edit volume { save_with_one_retry() }
+  volume.blocks
+}
+
+test "a test that doesn't give its faults back panics, and can't pass" {
+  sim.allow_panics(1)
+  expect tasks.isolated(
+    () => explore(1, forget_to_give_back, _ => false).passed()
+  ) fails tasks.StopReport { .. }
 }
 
 test "with disabled faults, none of that code panics or fails" {

@@ -21,3 +21,12 @@ pub fn put_twice(edit faults: Faults) -> Damage { put_many(edit faults, 2) }
 pub fn symptom_of(damage: Damage) -> Text? {
   if damage.phantoms > 0 { "phantom" } else if damage.lost_writes > 0 { "lost_write" } else { none }
 }
+
+// What gather prints for put_twice, with a limit of 3.
+pub const store_report = """
+  21 runs, 13 failed, 2 findings, complete
+    lost_write: 7 runs, after !sync
+      append > !sync > sync > append > sync > end
+    phantom: 6 runs, after !append, !truncate
+      !append > !truncate > append > sync > end
+  """

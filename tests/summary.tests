@@ -1,15 +1,7 @@
 // What gather's summary prints.
 import fault_explorer { Faults, Schedule, gather, replay }
 import ./helpers { bad_if, retry_until_it_works, visit, visit_abc }
-import ./store { Damage, put_many, put_twice, symptom_of }
-
-const store_report = """
-  21 runs, 13 failed, 2 findings, complete
-    lost_write: 7 runs, after !sync
-      append > !sync > sync > append > sync > end
-    phantom: 6 runs, after !append, !truncate
-      !append > !truncate > append > sync > end
-  """
+import ./store { put_many, put_twice, store_report, symptom_of }
 
 test "each finding takes two lines, and its second can be pasted into a replay" {
   printed = "{gather(3, put_twice, symptom_of)}"
@@ -18,19 +10,6 @@ test "each finding takes two lines, and its second can be pasted into a replay" 
   lines = printed.lines()
   expect symptom_of(replay(try Schedule.parse(lines[2]), put_twice)) == "lost_write"
   expect symptom_of(replay(try Schedule.parse(lines[4]), put_twice)) == "phantom"
-}
-
-type FakeStore { faults: Faults }
-
-fn put_through_fake(edit faults: Faults) -> Damage {
-  var fake = FakeStore { faults: faults.lend() }
-  damage = put_twice(edit fake.faults)
-  faults.take_back(edit fake.faults)
-  damage
-}
-
-test "the report is the same if a fake holds the faults" {
-  expect "{gather(3, put_through_fake, symptom_of)}" == store_report
 }
 
 test "large counts have no commas" {
