@@ -5,11 +5,34 @@ import re
 import subprocess
 import tempfile
 
-readme = pathlib.Path("README.md").read_text(encoding="utf-8")
 
-# Each program, and the output that's shown after it.
-examples = re.findall(r"```stet\n([^`]*fn main[^`]*)```\n```text\n([^`]*)```", readme)
-assert len(examples) == readme.count("fn main"), "a program isn't followed by its output"
+def main():
+    examples = read_examples()
+    programs = [program for program, _ in examples]
+    demo = pathlib.Path("demo/main.stet").read_text(encoding="utf-8")
+
+    check_output_is_as_shown(examples)
+    timed_program = program_with_deadline(examples)
+    check_short_deadlines_never_pass(timed_program)
+    check_every_interruption_is_told(timed_program)
+    check_nondeterminism_is_printed_whole(programs)
+    check_no_failure_leaves_main(programs + [demo])
+
+
+def read_examples():
+    """Returns each of README.md's programs, with the output that's shown after it."""
+    readme = pathlib.Path("README.md").read_text(encoding="utf-8")
+    examples = re.findall(r"```stet\n([^`]*fn main[^`]*)```\n```text\n([^`]*)```", readme)
+    assert len(examples) == readme.count("fn main"), "a program isn't followed by its output"
+    return examples
+
+
+def program_with_deadline(examples):
+    with_deadline = [example for example in examples if "within(10s" in example[0]]
+    assert with_deadline, "README.md doesn't show how to set a deadline"
+    [(program, output)] = with_deadline
+    expect(output.splitlines()[0], "3 runs, 1 failed, complete")
+    return program
 
 
 def stet(command, source, tests=None):
@@ -28,22 +51,20 @@ def expect(actual, wanted):
     assert actual == wanted, f"wanted {wanted!r}, but got {actual!r}"
 
 
-# Each of them finds a failure.
-for program, output in examples:
-    expect(stet("run", program), (1, output))
+def check_output_is_as_shown(examples):
+    """Each program finds a failure, so it exits with 1."""
+    for program, output in examples:
+        expect(stet("run", program), (1, output))
 
-with_deadline = [example for example in examples if "within(10s" in example[0]]
-assert with_deadline, "README.md doesn't show how to set a deadline"
-[(timed_program, timed_output)] = with_deadline
-expect(timed_output.splitlines()[0], "3 runs, 1 failed, complete")
 
-# The search itself passes under the first, and reports nondeterminism under the second.
-for deadline in ["50ms", "300ms"]:
-    hurried = timed_program.replace("within(10s", f"within({deadline}")
-    expect(stet("run", hurried), (1, "the search was cut short\n"))
+def check_short_deadlines_never_pass(program):
+    """The search itself passes under the first, and reports nondeterminism under the second."""
+    for deadline in ["50ms", "300ms"]:
+        hurried = program.replace("within(10s", f"within({deadline}")
+        expect(stet("run", hurried), (1, "the search was cut short\n"))
 
-# Time is simulated in a test, so this can interrupt the program at every moment of its 400 ms.
-interruptions = """
+
+INTERRUPTING_TEST = """
 import system { FakeStdout }
 
 test "a search that's interrupted at any moment says so" {
@@ -64,11 +85,16 @@ test "a search that's interrupted at any moment says so" {
   expect (is_cut and ms <= 400) or (is_whole and ms >= 400)
 }
 """
-status, output = stet("test", timed_program.replace("fn main", "fn example"), interruptions)
-assert status == 0, output
+
+
+def check_every_interruption_is_told(program):
+    """Time is simulated in a test, so it can interrupt the program at each of its 400 ms."""
+    status, output = stet("test", program.replace("fn main", "fn example"), INTERRUPTING_TEST)
+    assert status == 0, output
+
 
 # This test strays after more steps than a log would keep. Its verdict is never a failure.
-straying_test = """
+STRAYING_TEST = """
 fn stray(edit faults: Faults, edit runs: Int) -> VERDICT {
   for block in 0..100 { _ = faults.should_fail("write block {block}") }
   _ = faults.should_fail(if runs == 0 { "commit" } else { "abort" })
@@ -76,29 +102,38 @@ fn stray(edit faults: Faults, edit runs: Int) -> VERDICT {
   VERDICT.all[0]
 }
 """
-whole_message = (
-    "nondeterminism at step 101: expected the mark 'commit', but found the mark 'abort', "
-    + "while following "
-    + "".join(f"write block {block} > " for block in range(100))
-    + "!commit > any\n"
-)
-for program, _ in examples:
-    name, verdict = re.search(r"fn (\w+)\(edit faults: Faults\) -> (\w+)", program).groups()
-    changed, count = re.subn(
-        rf"(\w+ = (?:explore|gather)\(\s*)\d+(,\s+){name},",
-        r"var runs = 0\n  \g<1>1\2(edit faults) => stray(edit faults, edit runs),",
-        program,
-    )
-    expect(count, 1)
-    expect(stet("run", changed + straying_test.replace("VERDICT", verdict)), (1, whole_message))
 
-# A failure that leaves main is logged, and so cut. This only compiles if none can, from any call.
-strict_main = """
+
+def check_nondeterminism_is_printed_whole(programs):
+    whole_message = (
+        "nondeterminism at step 101: expected the mark 'commit', but found the mark 'abort', "
+        + "while following "
+        + "".join(f"write block {block} > " for block in range(100))
+        + "!commit > any\n"
+    )
+    for program in programs:
+        name, verdict = re.search(r"fn (\w+)\(edit faults: Faults\) -> (\w+)", program).groups()
+        changed, count = re.subn(
+            rf"(\w+ = (?:explore|gather)\(\s*)\d+(,\s+){name},",
+            r"var runs = 0\n  \g<1>1\2(edit faults) => stray(edit faults, edit runs),",
+            program,
+        )
+        expect(count, 1)
+        expect(stet("run", changed + STRAYING_TEST.replace("VERDICT", verdict)), (1, whole_message))
+
+
+STRICT_MAIN = """
 fn without_failing(program: fn() -> u8) -> u8 { program() }
 
 fn main() -> u8 { without_failing(() => example()) }
 """
-demo = pathlib.Path("demo/main.stet").read_text(encoding="utf-8")
-for program in [program for program, _ in examples] + [demo]:
-    status, output = stet("check", program.replace("fn main", "fn example") + strict_main)
-    assert status == 0, output
+
+
+def check_no_failure_leaves_main(programs):
+    """One that did would be logged, and so cut. STRICT_MAIN only compiles if none can."""
+    for program in programs:
+        status, output = stet("check", program.replace("fn main", "fn example") + STRICT_MAIN)
+        assert status == 0, output
+
+
+main()
