@@ -127,10 +127,10 @@ fn Test.run(self, edit faults: Faults) -> Loss? {
 data WrongAnswer { test: Test }
 data TooSlow { test: Test, took: Duration, twin_took: Duration }
 
-// Every loss has the symptom "lost", unless the search tells them apart.
-data Search { test: Test, max_faults: Size, report_begins: Text = "", tells_apart: Bool = false }
+// One search to time. Every loss has the symptom "lost", unless the trial tells them apart.
+data Trial { test: Test, max_faults: Size, report_begins: Text = "", tells_apart: Bool = false }
 
-fn Search.time(self) -> Duration {
+fn Trial.time(self) -> Duration {
   start = Clock.monotonic()
   summary = gather(
     @max_faults,
@@ -146,24 +146,24 @@ fn Search.time(self) -> Duration {
   took
 }
 
-fn Search.twin(self, report_begins: Str = "") -> Search {
-  Search { ..self, report_begins, tells_apart: true }
+fn Trial.twin(self, report_begins: Str = "") -> Trial {
+  Trial { ..self, report_begins, tells_apart: true }
 }
 
-// Other scripts run beside this one and can slow either side, so a search gets three tries.
-fn race(search: Search, twin: Search) {
+// Other scripts run beside this one and can slow either side, so a trial gets three tries.
+fn race(trial: Trial, twin: Trial) {
   for attempt in 1..=3 {
     twin_took = twin.time()
-    took = search.time()
-    Console.print("{search.test}: {took}, and {twin_took} for its twin")
+    took = trial.time()
+    Console.print("{trial.test}: {took}, and {twin_took} for its twin")
     if took <= twin_took * 5 { return }
-    if attempt == 3 { fail TooSlow { test: search.test, took, twin_took } }
+    if attempt == 3 { fail TooSlow { test: trial.test, took, twin_took } }
   }
 }
 
 fn race_own_twin(test: Test, max_faults: Size) {
-  search = Search { test, max_faults }
-  race(search, search.twin())
+  trial = Trial { test, max_faults }
+  race(trial, trial.twin())
 }
 
 const disks_report = """
@@ -178,19 +178,19 @@ const replica_report = """
   """
 
 fn main() {
-  striped = Search { test: :four_disks, max_faults: 7, report_begins: disks_report }
+  striped = Trial { test: :four_disks, max_faults: 7, report_begins: disks_report }
   race(striped, striped.twin(disks_report.lines()[0]))
 
   race(
-    Search { test: :replica, max_faults: 3, report_begins: replica_report },
-    Search {
+    Trial { test: :replica, max_faults: 3, report_begins: replica_report },
+    Trial {
       test: :replica_without_primary,
       max_faults: 2,
       report_begins: "45151 runs, 44850 failed, 44850 findings, complete",
     },
   )
 
-  retried = Search {
+  retried = Trial {
     test: :retries,
     max_faults: 1000,
     report_begins: "1001 runs, 501 failed, 1 finding, complete",
