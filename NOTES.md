@@ -7,7 +7,8 @@ None.
 A test whose waits were cut short by a deadline or a cancel doesn't count as deterministic.
 
 1. If I'm told that the search is complete, every combination of faults that my deterministic test
-   can reach within the limit has run, including faults in recovery code and at each visit to a mark.
+   can reach within the limit has run, including faults in recovery code and at each visit to a
+   mark.
 2. No combination runs twice, and no run gets more faults than I allowed.
 3. The search never goes over my budget, and says that it's incomplete exactly when something was
    left untried.
@@ -24,7 +25,8 @@ A test whose waits were cut short by a deadline or a cancel doesn't count as det
 9. Each failure, and each finding's example, has a schedule that replays it, even after being saved
    as text. An example replays with its finding's symptom.
 10. A printed schedule reads back as itself, and text that has lost its end is refused, and never
-    read as another schedule. Any text means the same whichever of the ignored characters surround it.
+    read as another schedule. Any text means the same whichever of the ignored characters surround
+    it.
 11. The steps that a report shows are the first steps of that run, in order, and the line only
     finishes with `end` if none was left out.
 
