@@ -27,11 +27,7 @@ pub fn VisitQueue.of_roots(roots: [Size]) -> VisitQueue {
   claim every visit in result.all() { visit.used == 0 and roots.has(visit.node) }
 
   var queue = VisitQueue {}
-  for done, root in roots {
-    invariant every at in 0..done { queue.has(roots[at]) }
-
-    queue.add(Visit { node: root, used: 0 })
-  }
+  for root in roots { queue.add(Visit { node: root, used: 0 }) }
 
   queue
 }

@@ -147,8 +147,6 @@ proof fn stays_out_of_reach(few: [Size], many: [Size], count: Int) {
         leave_room(few[..count], many, few.size)
       }
     }
-  } by {
-    fewer_leave_room(few[..position] + [cause], many, few.size, count)
   }
 }
 
@@ -234,9 +232,7 @@ proof fn skips_no_fit(trees: CauseTrees, tried: Int, end: Int, symptom: Str, cau
     skips_no_promising_node(trees.nodes, tried, at, symptom, causes)
   }
 
-  claim every at in tried..end { not trees.fits(at, symptom, causes) } by {
-    stays_out_of_reach(trees.nodes[at].causes, causes, trees.nodes[at].depth)
-  }
+  claim every at in tried..end { not trees.fits(at, symptom, causes) }
 }
 
 // A promising child has a promising parent, which queues it.

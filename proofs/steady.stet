@@ -83,6 +83,7 @@ proof fn finds_untried_path(ran: [List<Step>], faults: Int) {
   claim if finishes_after(faults) { has_untried_path(ran, faults) }
 
   if ran.is_empty() {
+    // If nothing ran, it's the path with no faults.
     leads_to_untried_path(ran, [])
   } else {
     prove every run in 0..ran.size {
@@ -117,7 +118,6 @@ pub proof fn bounded_test_finishes(longest: Size, start: List<Step>) {
   decreases longest - start.size
 
   if SteadyTest.next_mark(start) is some(mark) {
-    prove can_begin(start + [Step { mark }])
     bounded_test_finishes(longest, start + [Step { mark }])
   }
 }
